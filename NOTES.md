@@ -1,0 +1,25 @@
+# Notes
+
+## Open questions
+SPEC.md is a brief, so these were decided here. The owner may want them otherwise.
+
+- **Can a station write what it may not read?** Not here: leave to write includes leave to read.
+  The card writes whole blocks, so a station has to read a block to keep the rest of it.
+- **Is a permission granted if no transaction uses it?** Not always. A sector grants only what
+  transactions need, which lets more fields share it. To keep a right for later, give the station a
+  transaction with `taps 0`.
+- **Which fields must change together?** Those on a `together` line. Fields that one transaction
+  merely happens to write may be in different blocks.
+- **May a field span blocks?** No, since a tap that ended early would leave half of it changed. A
+  field that's wider than a block is reported as one that couldn't be placed.
+- **What does a tap cost?** The card is invented, and so are its times: 6 ms to open a sector, 3 ms
+  to read a block and 8 ms to write one. A sector stays open for the rest of the tap.
+
+## Rules that must always hold
+1. No station can read or change a field that it was denied, whatever shares its sector.
+2. Fields that must change together are in one block, so a tap that ends early changes all of them
+   or none.
+3. Every field has bits of its own, inside one block that the card really has.
+4. Every station can do its transactions, and its list has every block that they need.
+5. Writing one field never wipes out another in the same block.
+6. If no layout is found, I'm told which fields couldn't be placed, and I get no map.
