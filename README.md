@@ -1,0 +1,3 @@
+# cardmap
+
+Lays out a member card's fields in blocks and sectors.

@@ -1,0 +1,32 @@
+// cardmap [FILE]
+//
+// Reads a member card's design.
+import cli
+import io
+import system
+import ./parse { parse }
+
+// Lays out a member card's fields in blocks and sectors.
+data Options {
+  file: cli.FileOrDash?,  // the design, which is read from standard input if there's no file
+}
+
+Options is cli.Cli { file as "FILE" }
+
+const bad_input = 2
+
+fn read_text(file: cli.FileOrDash?) -> Text {
+  // Only a comment can have anything but ASCII, so its encoding doesn't matter.
+  io.reader_or_stdin(file?.path()).read_all().utf8_lossy()
+}
+
+fn main() -> u8 {
+  options = cli.read<Options>("cardmap") catch e { return cli.report(e) }
+  text = read_text(options.file) catch e { return io.report(bad_input, "cardmap: {e}") }
+  _ = parse(text) catch mistake {
+    message = system.unquoted_line(mistake.message)
+    return io.report(bad_input, "cardmap: line {mistake.line_number}: {message}")
+  }
+
+  0
+}

@@ -1,0 +1,100 @@
+const sample = """
+  # A comment, and then a blank line.
+
+  card 2 sectors 1 block 4 bytes
+  station office
+  station scale  # at the depot
+  field member 2 bytes read scale write office
+  field sacks 10 bits write scale
+  together member sacks
+  transaction weigh at scale taps 400 read member sacks write sacks
+  """
+
+test "reads every kind of line, and lets a writer read" {
+  expect parse(sample) == Design {
+    card: Card { sectors: 2, blocks_per_sector: 1, block_bytes: 4 },
+    stations: ["office", "scale"],
+    fields: [
+      Field {
+        name: "member",
+        bits: 16,
+        allowed: Access { readers: Set.of([0, 1]), writers: Set.of([0]) },
+      },
+      Field {
+        name: "sacks",
+        bits: 10,
+        allowed: Access { readers: Set.of([1]), writers: Set.of([1]) },
+      },
+    ],
+    groups: [[0, 1]],
+    transactions: [
+      Transaction { name: "weigh", station: 1, taps: 400, reads: [0, 1], writes: [1] },
+    ],
+  }
+}
+
+test "accepts a byte-order mark, tabs and CR LF" {
+  expect parse("\u{feff}" + sample.replace("\n", "\r\n").replace(" ", "\t")) == parse(sample)
+}
+
+// Returns the message for a line that's added to the sample.
+fn mistake_in(line: Str) -> Text {
+  _ = parse("{sample}\n{line}") catch mistake {
+    expect mistake.line_number == 10
+    return mistake.message
+  }
+
+  "no mistake"
+}
+
+test "the card comes first, and only once" {
+  expect parse("") fails Mistake { line_number: 1, message: "expected a card line" }
+  expect parse("\nstation a") fails Mistake {
+    line_number: 2,
+    message: "expected a card line first, but found \"station\"",
+  }
+
+  expect parse("card 1 sector 2") fails Mistake {
+    line_number: 1,
+    message: "expected blocks, but the line ends",
+  }
+
+  expect mistake_in("card 1 sector 1 block 1 byte")
+    == "expected station, field, together or transaction, but found \"card\""
+}
+
+test "a size has a range and a unit" {
+  size = each("0", "-1", "1.5", "4294967296", "99999999999999999999999")
+  expect mistake_in("field x {size} bits")
+    == "expected a number from 1 to 4294967295, but found \"{size}\""
+  expect mistake_in("field x 4294967295 bytes") == "no mistake"
+  expect mistake_in("field x 3 kg") == "expected bits or bytes, but found \"kg\""
+}
+
+test "a name is declared once, before it's used" {
+  expect mistake_in("station scale") == "there's already a station named scale"
+  expect mistake_in("field sacks 1 bit") == "there's already a field named sacks"
+  expect mistake_in("field x 1 bit read lab") == "no station named lab is declared above"
+  expect mistake_in("together sacks x") == "no field named x is declared above"
+  expect mistake_in("field write 1 bit") == "expected a field's name, but found \"write\""
+  expect mistake_in("station a,b")
+    == "expected a name made of a to z, A to Z, digits, _ and -, but found \"a,b\""
+}
+
+test "a line has all of its parts, and no more" {
+  expect mistake_in("station a b") == "expected the end of the line, but found \"b\""
+  expect mistake_in("field x 1 bit read write scale")
+    == "expected a station's name, but found \"write\""
+  expect mistake_in("field x 1 bit write scale read office")
+    == "expected a station's name, but found \"read\""
+  expect mistake_in("together sacks") == "expected a second field, but the line ends"
+  expect mistake_in("together sacks sacks") == "sacks is listed twice"
+  expect mistake_in("transaction t scale") == "expected at, but found \"scale\""
+  expect mistake_in("transaction t at scale read sacks") == "expected taps, but found \"read\""
+  expect mistake_in("transaction t at scale taps 0") == "expected read or write, but the line ends"
+}
+
+test "a transaction can't use a field that its station is denied" {
+  expect mistake_in("transaction t at office taps 1 read sacks") == "office may not read sacks"
+  expect mistake_in("transaction t at scale taps 1 write member") == "scale may not write member"
+}
