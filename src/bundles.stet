@@ -1,0 +1,112 @@
+// Ties the fields that must change together into bundles, which are what the search moves, and
+// works out the access that each bundle needs.
+import bitset { BitSet }
+import graph
+import ./design { Access, Design, FieldId, StationId }
+
+pub type BundleId = Size
+
+pub type Action = read | write
+
+pub data Right { station: StationId, action: Action }
+
+// Returns the right's number in a BitSet.
+fn Right.bit(self) -> Size { 2 * @station + Int(@action) }
+
+fn Right.of_bit(bit: Size) -> Right { Right { station: bit / 2, action: Action.all[bit % 2] } }
+
+// What some fields ask of their sector. It has to grant every right that a transaction needs for
+// one of them, and no right that's denied for one of them.
+pub type Terms { needed: BitSet = BitSet.new(), denied: BitSet = BitSet.new() }
+
+pub fn Terms.none() -> Terms { Terms {} }
+
+pub fn Terms.add(edit self, other: Terms) {
+  @needed.add_all(other.needed)
+  @denied.add_all(other.denied)
+}
+
+pub fn Terms.clear(edit self) {
+  @needed.clear()
+  @denied.clear()
+}
+
+pub fn Terms.can_share(self, other: Terms) -> Bool {
+  not @needed.has_any(other.denied) and not other.needed.has_any(@denied)
+}
+
+// Returns the least access that meets the terms.
+pub fn Terms.grant(self) -> Access {
+  var access = Access {}
+  for bit in @needed.iter() {
+    right = Right.of_bit(bit)
+    match right.action {
+      :read => access.readers.add(right.station)
+      :write => access.writers.add(right.station)
+    }
+  }
+
+  access
+}
+
+pub data Bundle { fields: List<FieldId> = [], bits: Size = 0, terms: Terms = Terms {} }
+
+// A right that's needed for one field and denied for another, so that they can't share a sector.
+pub data Clash { right: Right, needed_for: FieldId, denied_for: FieldId }
+
+// Returns the bundles in the order of their first fields. Groups that have a field in common end up
+// in one bundle.
+pub fn bundle_fields(design: Design) -> List<Bundle> {
+  var ties = graph.UnionFind.new()
+  for group in design.groups {
+    for id in group { _ = ties.union(group[0], id) }
+  }
+
+  var by_root = Map<Size, Bundle>()
+  for id, terms in field_terms(design) {
+    edit bundle = by_root.get_or_insert(ties.find(id), Bundle {})
+    bundle.fields.push(id)
+    bundle.bits += design.fields[id].bits
+    bundle.terms.add(terms)
+  }
+
+  by_root.values()
+}
+
+// Says why a bundle's own fields can't share a sector, if they can't.
+pub fn Bundle.clash(self, design: Design) -> Clash? {
+  bit = try @terms.needed.iter().first_where(needed => @terms.denied.has(needed))
+  terms = field_terms(design)
+  Clash {
+    right: Right.of_bit(bit),
+    needed_for: @fields.first_where(id => terms[id].needed.has(bit)) else panic("a field needs it"),
+    denied_for: @fields.first_where(id => terms[id].denied.has(bit))
+      else panic("a field denies it"),
+  }
+}
+
+fn field_terms(design: Design) -> List<Terms> {
+  var terms = design.fields.map(field => {
+    Terms { denied: rights_in(field.allowed).complement(2 * design.stations.size) }
+  })
+
+  for transaction in design.transactions {
+    station = transaction.station
+    for id in transaction.reads + transaction.writes {
+      terms[id].needed.add(Right { station, action: :read }.bit())
+    }
+
+    for id in transaction.writes {
+      terms[id].needed.add(Right { station, action: :write }.bit())
+    }
+  }
+
+  terms
+}
+
+fn rights_in(access: Access) -> BitSet {
+  var rights = BitSet.new()
+  for station in access.readers { rights.add(Right { station, action: :read }.bit()) }
+  for station in access.writers { rights.add(Right { station, action: :write }.bit()) }
+  rights
+}
