@@ -1,10 +1,12 @@
 // cardmap [FILE]
 //
-// Reads a member card's design.
+// Reads a member card's design, and prints a card map and each station's read and write list.
 import cli
 import io
 import system
 import ./parse { parse }
+import ./planner
+import ./report
 
 // Lays out a member card's fields in blocks and sectors.
 data Options {
@@ -13,7 +15,10 @@ data Options {
 
 Options is cli.Cli { file as "FILE" }
 
+// Exit codes.
+const no_layout = 1
 const bad_input = 2
+const output_lost = 3
 
 fn read_text(file: cli.FileOrDash?) -> Text {
   // Only a comment can have anything but ASCII, so its encoding doesn't matter.
@@ -23,9 +28,18 @@ fn read_text(file: cli.FileOrDash?) -> Text {
 fn main() -> u8 {
   options = cli.read<Options>("cardmap") catch e { return cli.report(e) }
   text = read_text(options.file) catch e { return io.report(bad_input, "cardmap: {e}") }
-  _ = parse(text) catch mistake {
+  design = parse(text) catch mistake {
     message = system.unquoted_line(mistake.message)
     return io.report(bad_input, "cardmap: line {mistake.line_number}: {message}")
+  }
+
+  layout = planner.lay_out(design) catch failure {
+    io.print_error("cardmap: {report.of_failure(design, failure)}")
+    return no_layout
+  }
+
+  io.with_stdout(add => add(report.of_layout(design, layout))) catch e {
+    return io.report(output_lost, "cardmap: the output is incomplete: {e}")
   }
 
   0

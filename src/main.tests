@@ -14,3 +14,84 @@ test "input that can't be read or has a mistake exits with 2" with scenarios {
       }
   })
 }
+
+const small = """
+  card 4 sectors 2 blocks 4 bytes
+  station office
+  station scale
+  station visitor
+  field member 4 bytes read scale write office
+  field sacks 7 bits write scale
+  field weight 3 bytes write scale
+  field is_wet 1 bit write scale
+  field day 4 bytes write scale
+  together sacks weight is_wet
+  transaction enroll at office taps 1 write member
+  transaction weigh at scale taps 100 read member sacks write day sacks weight
+  """
+
+test "prints the card map and each station's list" with scenarios {
+  expected = """
+    Card map
+      sector 0  read: office scale  write: office
+        block 0.0  bits 0-31  member
+      sector 1  read: scale  write: scale
+        block 1.0  bits 0-23   weight
+                   bits 24-30  sacks
+                   bit 31      is_wet
+        block 1.1  bits 0-31   day
+
+    Station office
+      enroll: 1 tap of 14 ms
+        open   sector 0
+        write  block 0.0  member
+
+    Station scale
+      weigh: 100 taps of 34 ms
+        open   sector 0
+        open   sector 1
+        read   block 0.0  member
+        read   block 1.0  sacks (to keep is_wet)
+        write  block 1.1  day
+        write  block 1.0  weight sacks
+        If the tap ends early, only some of these 2 writes may be done.
+
+    Station visitor
+      no transactions
+
+    Uses 3 blocks in 2 of 4 sectors. Total time for 101 taps: 3,414 ms.
+
+    """
+  with_tool(() => {
+    expect run_command(each("", "-"), input: small) == CommandResult { stdout: expected }
+  })
+}
+
+test "with no layout, it names each field that's left out and prints no map" with scenarios {
+  input = """
+    card 1 sector 1 block 4 bytes
+    station scale
+    station lab
+    field photo 5 bytes
+    field weight 30 bits write scale
+    field sacks 2 bits write scale
+    field grade 2 bits read scale write lab
+    field crop 3 bits write scale
+    field tare 1 bit write scale
+    field moisture 1 bit write lab
+    together sacks grade
+    together crop tare
+    transaction weigh at scale taps 1 write weight sacks
+    """
+  expected = """
+    cardmap: no layout was found. Couldn't place 6 fields:
+      photo: 40 bits can't fit in a block of 32
+      sacks grade: must change together, but scale has to write sacks and may not write grade
+      crop tare: no block with the right access has room left for 4 bits that must change together
+      moisture: no sector is free, and sharing one would give a station denied access
+
+    """
+  with_tool(() => {
+    expect run_command("", input: input) == CommandResult { exit_code: 1, stderr: expected }
+  })
+}

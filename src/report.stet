@@ -1,0 +1,138 @@
+// The text that the command prints: the card map and the stations' lists, or what wasn't placed.
+import unicode
+import ./design { Design, FieldId, StationId, Transaction }
+import ./layout { Address, Layout }
+import ./planner { NoLayout, Unplaced }
+import ./tap { Tap }
+
+pub fn of_layout(design: Design, layout: Layout) -> Text {
+  var contents = Map<Address, List<FieldId>>()
+  for id, place in layout.places { contents.get_or_insert(place.address, []).push(id) }
+  for _, edit ids in contents { ids.sort_by(id => layout.places[id].first_bit) }
+
+  var report = Report { design, layout, contents }
+  report.add_map()
+  for station in 0..design.stations.size { report.add_station(station) }
+  report.add_totals()
+  report.text
+}
+
+type Report {
+  design: read Design,
+  layout: read Layout,
+  // The fields in each block that's used, in the order of their bits.
+  contents: Map<Address, List<FieldId>>,
+  text: Text = "",
+}
+
+fn Report.add_map(edit self) {
+  @text.add("Card map\n")
+  blocks = @contents.keys().sorted_by(address => address.block).group_by(address => address.sector)
+  for sector, grant in @layout.grants {
+    @text.add("  sector {sector}  read: {station_names(@design, grant.readers)}")
+    @text.add("  write: {station_names(@design, grant.writers)}\n")
+    var rows = List<List<Text>>()
+    for address in blocks.get(sector) else panic("a layout has no gaps") {
+      for index, id in @fields_in(address) {
+        first = @layout.places[id].first_bit
+        field = @design.fields[id]
+        bits = if field.bits == 1 { "bit {first}" } else { "bits {first}-{first + field.bits - 1}" }
+        rows.push([if index == 0 { block_name(address) } else { "" }, bits, field.name])
+      }
+    }
+
+    @add_table(rows)
+  }
+}
+
+fn Report.add_station(edit self, station: StationId) {
+  @text.add("\nStation {@design.stations[station]}\n")
+  own = @design.transactions.filter(transaction => transaction.station == station)
+  if own.is_empty() { @text.add("  no transactions\n") }
+  for transaction in own { @add_transaction(transaction) }
+}
+
+fn Report.add_transaction(edit self, transaction: Transaction) {
+  tap = Tap.plan(@layout, transaction)
+  @text.add("  {transaction.name}: {Int(transaction.taps).with_noun("tap")} of {tap.ms()} ms\n")
+  var rows: List<List<Text>> = tap.opens.map(sector => ["open", "sector {sector}"])
+  for address in tap.reads {
+    ids = @fields_in(address)
+    var notes = ids.filter(id => transaction.reads.has(id)).map(id => @design.fields[id].name)
+    kept = ids.filter(id => not transaction.writes.has(id))
+    if tap.writes.has(address) and not kept.is_empty() {
+      notes.push("(to keep {field_names(@design, kept)})")
+    }
+
+    rows.push(["read", block_name(address), notes.join(" ")])
+  }
+
+  for address in tap.writes {
+    written = @fields_in(address).filter(id => transaction.writes.has(id))
+    rows.push(["write", block_name(address), field_names(@design, written)])
+  }
+
+  @add_table(rows)
+  if tap.writes.size > 1 {
+    @text.add(
+      "    If the tap ends early, only some of these {tap.writes.size} writes may be done.\n"
+    )
+  }
+}
+
+fn Report.add_totals(edit self) {
+  var taps = 0, ms = 0
+  for transaction in @design.transactions {
+    taps += transaction.taps
+    ms += transaction.taps * Tap.plan(@layout, transaction).ms()
+  }
+
+  @text.add("\nUses {@contents.size.with_noun("block")} in {@layout.grants.size}")
+  @text.add(" of {Int(@design.card.sectors).with_noun("sector")}.")
+  @text.add(" Total time for {taps.with_noun("tap")}: {ms.with_commas()} ms.\n")
+}
+
+fn Report.fields_in(self, address: Address) -> [FieldId] {
+  @contents.get(address) else panic("every address comes from a field")
+}
+
+fn Report.add_table(edit self, rows: [List<Text>]) {
+  for line in unicode.format_table(rows, []).lines() { @text.add("    {line}\n") }
+}
+
+fn block_name(address: Address) -> Text { "block {address.sector}.{address.block}" }
+
+fn field_names(design: Design, ids: [FieldId]) -> Text {
+  ids.map(id => design.fields[id].name).join(" ")
+}
+
+fn station_names(design: Design, ids: Set<StationId>) -> Text {
+  if ids.is_empty() { return "(nobody)" }
+  ids.keys().sorted().map(id => design.stations[id]).join(" ")
+}
+
+pub fn of_failure(design: Design, failure: NoLayout) -> Text {
+  count = failure.unplaced.sum(unplaced => unplaced.fields.size)
+  var text = "no layout was found. Couldn't place {count.with_noun("field")}:"
+  for unplaced in failure.unplaced {
+    text.add("\n  {field_names(design, unplaced.fields)}: {reason(design, unplaced)}")
+  }
+
+  text
+}
+
+fn reason(design: Design, unplaced: Unplaced) -> Text {
+  bits = Int(unplaced.bits).with_noun("bit")
+  size = if unplaced.fields.size > 1 { "{bits} that must change together" } else { bits }
+  match unplaced.obstacle {
+    :wider_than_block => "{size} can't fit in a block of {design.card.block_bits().with_commas()}"
+    :clash(clash) => {
+      station = design.stations[clash.right.station]
+      action = clash.right.action.name
+      "must change together, but {station} has to {action} {design.fields[clash.needed_for].name}"
+        + " and may not {action} {design.fields[clash.denied_for].name}"
+    }
+    :no_sector_to_share => "no sector is free, and sharing one would give a station denied access"
+    :no_room => "no block with the right access has room left for {size}"
+  }
+}
