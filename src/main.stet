@@ -7,13 +7,15 @@ import system
 import ./parse { parse }
 import ./planner
 import ./report
+import ./search
 
 // Lays out a member card's fields in blocks and sectors.
 data Options {
   file: cli.FileOrDash?,  // the design, which is read from standard input if there's no file
+  effort: search.Effort = search.default_effort,  // how long to search, from 1 to 65535
 }
 
-Options is cli.Cli { file as "FILE" }
+Options is cli.Cli { file as "FILE", effort as "--effort N" }
 
 // Exit codes.
 const no_layout = 1
@@ -33,7 +35,7 @@ fn main() -> u8 {
     return io.report(bad_input, "cardmap: line {mistake.line_number}: {message}")
   }
 
-  layout = planner.lay_out(design) catch failure {
+  layout = planner.lay_out(design, options.effort) catch failure {
     io.print_error("cardmap: {report.of_failure(design, failure)}")
     return no_layout
   }

@@ -6,7 +6,12 @@ import ./layout { Address }
 
 pub data Block { members: List<BundleId> = [], used_bits: Int = 0 }
 
-pub data Sector { blocks: List<Block> = [], bundle_count: Int = 0, terms: Terms = Terms.none() }
+pub data Sector {
+  blocks: List<Block> = [],
+  bundle_count: Int = 0,
+  terms: Terms = Terms.none(),
+  has_stale_terms: Bool = false,
+}
 
 pub type Packing {
   pub readonly card: Card,
@@ -63,6 +68,34 @@ pub fn Packing.put(edit self, id: BundleId, address: Address) {
   block.members.push(id)
   block.used_bits += bundle.bits
   @homes[id] = address
+}
+
+// Takes these bundles off the card, if they're on it.
+pub fn Packing.take_out(edit self, ids: [BundleId]) {
+  for id in ids {
+    address = @homes[id].take() else continue
+    edit sector = @sectors[address.sector]
+    sector.bundle_count -= 1
+    sector.has_stale_terms = true
+
+    edit block = sector.blocks[address.block]
+    _ = block.members.swap_remove(block.members.find(id) else panic("a bundle is in its home"))
+    block.used_bits -= @bundles[id].bits
+  }
+
+  // One bundle's terms can't be subtracted, so a sector's are added up again from what's left.
+  for edit sector in @sectors {
+    if not replace(edit sector.has_stale_terms, false) { continue }
+    sector.terms.clear()
+    for block in sector.blocks {
+      for id in block.members { sector.terms.add(@bundles[id].terms) }
+    }
+  }
+}
+
+// Returns a score that's higher when the free bits are gathered in a few blocks.
+pub fn Packing.tightness(self) -> F64 {
+  @sectors.sum(sector => sector.blocks.sum(block => F64(block.used_bits).powi(2)))
 }
 
 pub fn Packing.left_out(self) -> List<BundleId> {

@@ -17,7 +17,7 @@ pub data Unplaced { fields: List<FieldId>, bits: Size, obstacle: Obstacle }
 
 pub data NoLayout { unplaced: List<Unplaced> }
 
-pub fn lay_out(design: Design) -> Layout {
+pub fn lay_out(design: Design, effort: search.Effort) -> Layout {
   claim if succeeds { is_sound(design, result) }
 
   var unplaced = List<Unplaced>(), movable = List<Bundle>()
@@ -29,7 +29,7 @@ pub fn lay_out(design: Design) -> Layout {
     }
   }
 
-  packed = search.pack(design.card, movable)
+  packed = search.pack(design.card, movable, effort)
   for id in packed.left_out() {
     bundle = movable[id]
     obstacle = obstacle_on_card(packed, bundle)

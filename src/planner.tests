@@ -1,6 +1,8 @@
+import random
+import ./model
 import ./parse { parse }
 
-fn plan(text: Str) -> Layout { lay_out(parse(text)) }
+fn plan(text: Str) -> Layout { lay_out(parse(text), search.default_effort) }
 
 fn obstacles(text: Str) -> List<(List<FieldId>, Obstacle)> {
   _ = plan(text) catch NoLayout(e) { return e.unplaced.map(each => (each.fields, each.obstacle)) }
@@ -45,4 +47,41 @@ test "a card may be huge, or have no fields" {
   huge = "card 4294967295 sectors 4294967295 blocks 4294967295 bytes\n"
   expect plan(huge) == Layout { places: [], grants: [] }
   expect plan("{huge}field a 4294967295 bytes\nfield b 4294967295 bytes").places.size == 2
+}
+
+test "finds a layout that largest-first packing misses" {
+  fields = List.filled_by(6, id => "field f{id} {[5, 4, 4, 3, 2, 2][id]} bytes\n").join("")
+  expect obstacles("card 1 sector 2 blocks 10 bytes\n{fields}").is_empty()
+}
+
+test "leaves out as few bits as it can" {
+  fields = "field a 5 bits\nfield b 4 bits\nfield c 4 bits"
+  expect obstacles("card 1 sector 1 block 1 byte\n{fields}") == [([0], :no_room)]
+}
+
+test "fills every bit of a card whose blocks were cut up at random" {
+  var rng = random.new(each(0..5)), sizes = List<Int>()
+  for _ in 0..8 {
+    var left = 128
+    while left > 0 {
+      bits = min(left, rng.between(4, 60))
+      sizes.push(bits)
+      left -= bits
+    }
+  }
+
+  fields = List.filled_by(sizes.size, id => "field f{id} {sizes[id]} bits\n").join("")
+  expect obstacles("card 4 sectors 2 blocks 16 bytes\n{fields}").is_empty()
+}
+
+test "a small design gets a layout exactly when trying every way finds one" (seed: u64) {
+  small = model.small_design(seed)
+  var exists = false
+  model.each_legal(small, _ => { exists = true })
+  _ = lay_out(small, 1) catch failure {
+    expect not exists and not failure.unplaced.is_empty()
+    return
+  }
+
+  expect exists
 }

@@ -1,0 +1,72 @@
+// A slow, plain version that tries every way to put fields in blocks, and designs to try it on. It
+// shares only the Design type with the real code.
+import random
+import ./design { Access, Card, Design, Field, FieldId, Transaction }
+
+// Calls `visit` with each legal way to give every field a block. Blocks are numbered across the
+// card.
+pub fn each_legal(design: Design, visit: fn([Int])) {
+  block_count = Int(design.card.sectors) * design.card.blocks_per_sector
+  for code in 0..block_count.pow(design.fields.size) {
+    blocks = List.filled_by(design.fields.size, id => code / block_count.pow(id) % block_count)
+    if is_legal(design, blocks) { visit(blocks) }
+  }
+}
+
+fn is_legal(design: Design, blocks: [Int]) -> Bool {
+  if design.groups.any(group => group.any(id => blocks[id] != blocks[group[0]])) { return false }
+  for block in blocks {
+    var bits = 0
+    for id, field in design.fields {
+      if blocks[id] == block { bits += field.bits }
+    }
+
+    if bits > 8 * design.card.block_bytes { return false }
+  }
+
+  // A station that uses a field can do the same to every other field in that sector.
+  sectors = blocks.map(block => block / design.card.blocks_per_sector)
+  for transaction in design.transactions {
+    for id, field in design.fields {
+      reads_sector = transaction.reads.any(used => sectors[used] == sectors[id])
+      writes_sector = transaction.writes.any(used => sectors[used] == sectors[id])
+      if reads_sector and not field.allowed.readers.has(transaction.station) { return false }
+      if writes_sector and not field.allowed.writers.has(transaction.station) { return false }
+    }
+  }
+
+  true
+}
+
+// Returns a design that's small enough to try in every way, and is often too tight to lay out.
+pub fn small_design(seed: u64) -> Design {
+  var rng = random.new(seed)
+  (sectors, blocks_per_sector) = [(1, 3), (2, 1), (2, 2), (2, 2), (3, 1), (4, 1)][rng.below(6)]
+  var made = Design {
+    card: Card { sectors, blocks_per_sector, block_bytes: 2 },
+    stations: ["a", "b", "c"],
+  }
+
+  everyone: List<Size> = [0, 1, 2]
+  for id in 0..rng.between(2, 6) {
+    writers = everyone.filter(_ => rng.chance(0.7))
+    readers = everyone.filter(station => writers.has(station) or rng.chance(0.7))
+    allowed = Access { readers: Set.of(readers), writers: Set.of(writers) }
+    made.fields.push(Field { name: "f{id}", bits: rng.between(1, 12), allowed })
+  }
+
+  ids = List.filled_by(made.fields.size, id => FieldId(id))
+  for _ in 0..rng.below(3) {
+    if rng.chance(0.5) { made.groups.push(rng.sample(ids, 2)) }
+  }
+
+  for number in 0..rng.between(1, 5) {
+    station = rng.below(3)
+    reads = ids.filter(id => made.fields[id].allowed.readers.has(station) and rng.chance(0.4))
+    writes = ids.filter(id => made.fields[id].allowed.writers.has(station) and rng.chance(0.4))
+    taps = u32([0, 1, 2, 7, 50, 1000][rng.below(6)])
+    made.transactions.push(Transaction { name: "t{number}", station, taps, reads, writes })
+  }
+
+  made
+}

@@ -1,0 +1,92 @@
+// One step of the search: some bundles are lifted off the card and put down again, and the change
+// is then kept or undone.
+import random
+import ./bundles { BundleId }
+import ./layout { Address }
+import ./packing { Packing }
+
+// Most steps lift no more than this from one block or sector, since small steps are cheap.
+const handful = 8
+
+// How often a spot is passed over. Without this, some layouts could never be reached.
+const skip_chance = 0.05
+
+pub type Shuffle {
+  pub readonly packed: Packing,
+  pub rng: random.Rng,
+  // The bundles of this step, and where each of them was before it.
+  pub readonly lifted: List<BundleId> = [],
+  old_homes: List<Address?> = [],
+  pub readonly is_lifted: List<Bool>,
+  candidates: List<BundleId> = [],
+}
+
+pub fn Shuffle.new(take packed: Packing, take rng: random.Rng) -> Shuffle {
+  is_lifted = List.filled(packed.bundles.size, false)
+  Shuffle { packed, rng, is_lifted }
+}
+
+// Starts a step with a few bundles and their neighbors, and some of those that are waiting for a
+// place. They're listed in the order to put them down in.
+pub fn Shuffle.lift(edit self, waiting: [BundleId]) {
+  for id in @lifted { @is_lifted[id] = false }
+  @lifted.clear()
+  @candidates.extend(waiting)
+  @choose_from_candidates()
+  for _ in 0..@rng.between(1, 3) {
+    @add_neighbors(@rng.below(@packed.bundles.size))
+    @choose_from_candidates()
+  }
+
+  @rng.shuffle(edit @lifted)
+  if @rng.chance(0.5) { @lifted.sort_by(id => -@packed.bundles[id].bits) }
+
+  @old_homes.clear()
+  for id in @lifted { @old_homes.push(@packed.homes[id]) }
+  @packed.take_out(@lifted)
+}
+
+type Reach = bundle | block | sector
+
+fn Shuffle.add_neighbors(edit self, id: BundleId) {
+  address = @packed.homes[id] else return
+  blocks = @packed.sectors[address.sector].blocks
+  match Reach.all[@rng.below(Reach.all.size)] {
+    :bundle => @candidates.push(id)
+    :block => @candidates.extend(blocks[address.block].members)
+    :sector => for block in blocks { @candidates.extend(block.members) }
+  }
+}
+
+fn Shuffle.choose_from_candidates(edit self) {
+  count = if @rng.chance(0.2) { @candidates.size } else { min(@candidates.size, handful) }
+  for _ in 0..count {
+    id = @candidates.swap_remove(@rng.below(@candidates.size))
+    if not replace(edit @is_lifted[id], true) { @lifted.push(id) }
+  }
+
+  @candidates.clear()
+}
+
+// Puts a lifted bundle in the spot that it fills best, apart from a few that are skipped at random.
+// Returns false if it has no spot.
+pub fn Shuffle.put_down(edit self, id: BundleId) -> Bool {
+  var best: Address? = none, least_spare = Int.max_value()
+  @packed.each_spot(id, (address, spare_bits) => {
+    if spare_bits < least_spare {
+      if best is none or not @rng.chance(skip_chance) {
+        (best, least_spare) = (address, spare_bits)
+      }
+    }
+  })
+
+  @packed.put(id, best else return false)
+  true
+}
+
+pub fn Shuffle.undo(edit self) {
+  @packed.take_out(@lifted)
+  for index, id in @lifted {
+    if @old_homes[index] is some(address) { @packed.put(id, address) }
+  }
+}
