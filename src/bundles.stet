@@ -49,7 +49,22 @@ pub fn Terms.grant(self) -> Access {
   access
 }
 
-pub data Bundle { fields: List<FieldId> = [], bits: Size = 0, terms: Terms = Terms {} }
+// What one transaction does to a bundle.
+pub data Use {
+  transaction: Size,
+  taps: u32,
+  // Whether it writes any of the fields.
+  writes: Bool,
+  // Whether it writes all of them and reads none, so that their old values don't matter.
+  replaces: Bool,
+}
+
+pub data Bundle {
+  fields: List<FieldId> = [],
+  bits: Size = 0,
+  terms: Terms = Terms {},
+  uses: List<Use> = [],
+}
 
 // A right that's needed for one field and denied for another, so that they can't share a sector.
 pub data Clash { right: Right, needed_for: FieldId, denied_for: FieldId }
@@ -68,6 +83,23 @@ pub fn bundle_fields(design: Design) -> List<Bundle> {
     bundle.fields.push(id)
     bundle.bits += design.fields[id].bits
     bundle.terms.add(terms)
+  }
+
+  for number, transaction in design.transactions {
+    read_roots = Set.of(transaction.reads.map(id => ties.find(id)))
+    var write_counts = Map<Size, Int>()
+    for id in transaction.writes { write_counts.increment(ties.find(id)) }
+    for root in Set.of(write_counts.keys()).union(read_roots) {
+      edit bundle = by_root.get(root) else panic("every field is in a bundle")
+      written = write_counts.get(root) else 0
+      replaces = written == bundle.fields.size and not read_roots.has(root)
+      bundle.uses.push(Use {
+        transaction: number,
+        taps: transaction.taps,
+        writes: written > 0,
+        replaces,
+      })
+    }
   }
 
   by_root.values()

@@ -38,6 +38,24 @@ fn is_legal(design: Design, blocks: [Int]) -> Bool {
   true
 }
 
+// Returns the time that all the taps take, and how many sectors and blocks are used.
+pub fn cost(design: Design, blocks: [Int]) -> (Int, Int, Int) {
+  sectors = blocks.map(block => block / design.card.blocks_per_sector)
+  var ms = 0
+  for transaction in design.transactions {
+    opened = Set.of((transaction.reads + transaction.writes).map(id => sectors[id]))
+    written = Set.of(transaction.writes.map(id => blocks[id]))
+    var fetched = Set.of(transaction.reads.map(id => blocks[id]))
+    for id, block in blocks {
+      if written.has(block) and not transaction.writes.has(id) { fetched.add(block) }
+    }
+
+    ms += transaction.taps * (6 * opened.size + 3 * fetched.size + 8 * written.size)
+  }
+
+  (ms, Set.of(sectors).size, Set.of(blocks).size)
+}
+
 // Returns a design that's small enough to try in every way, and is often too tight to lay out.
 pub fn small_design(seed: u64) -> Design {
   var rng = random.new(seed)

@@ -1,29 +1,63 @@
-// A card that's being filled with bundles. Sectors and blocks are only added as they're used, so
-// the card's size doesn't affect the time or the memory.
+// A card that's being filled with bundles, and a running total of the time that its taps take.
+// Sectors and blocks are only added as they're used, so the card's size doesn't affect the time or
+// the memory.
 import ./bundles { Bundle, BundleId, Terms }
 import ./design { Card }
 import ./layout { Address }
+import ./tap { open_ms, read_ms, write_ms }
 
-pub data Block { members: List<BundleId> = [], used_bits: Int = 0 }
+// How many of a block's bundles one transaction uses, writes and replaces.
+type Tally { used: i32 = 0, written: i32 = 0, replaced: i32 = 0 }
 
-pub data Sector {
-  blocks: List<Block> = [],
-  bundle_count: Int = 0,
-  terms: Terms = Terms.none(),
-  has_stale_terms: Bool = false,
+pub type Block {
+  pub readonly members: List<BundleId> = [],
+  used_bits: Int = 0,
+  // This has an item for each transaction.
+  tallies: List<Tally>,
+  // The taps that replace the whole block, and so needn't read it.
+  blind_taps: Int = 0,
 }
 
+pub type Sector {
+  pub readonly blocks: List<Block> = [],
+  pub readonly terms: Terms = Terms.none(),
+  has_stale_terms: Bool = false,
+  bundle_count: Int = 0,
+  // How many of the sector's bundles each transaction uses.
+  used: List<i32>,
+}
+
+// If the card has room for them, the last sector is empty, and so is each sector's last block.
 pub type Packing {
   pub readonly card: Card,
   pub readonly bundles: [Bundle],
+  transaction_count: Size,
   pub readonly sectors: List<Sector> = [],
   // Where each bundle is, if it's on the card.
   pub readonly homes: List<Address?>,
+  pub readonly total_ms: Int = 0,
+  pub readonly sectors_used: Int = 0,
+  pub readonly blocks_used: Int = 0,
 }
 
 // Each bundle has to fit in an empty card.
-pub fn Packing.new(card: Card, bundles: [Bundle]) -> Packing {
-  Packing { card, bundles, homes: List.filled(bundles.size, none) }
+pub fn Packing.new(card: Card, bundles: [Bundle], transaction_count: Size) -> Packing {
+  var packed = Packing { card, bundles, transaction_count, homes: List.filled(bundles.size, none) }
+  packed.reach(Address { sector: 0, block: 0 })
+  packed
+}
+
+// Adds sectors and blocks up to this address, if the card has it.
+fn Packing.reach(edit self, address: Address) {
+  if address.sector >= @card.sectors or address.block >= @card.blocks_per_sector { return }
+  while @sectors.size <= address.sector {
+    @sectors.push(Sector { used: List.filled(@transaction_count, i32(0)) })
+  }
+
+  edit blocks = @sectors[address.sector].blocks
+  while blocks.size <= address.block {
+    blocks.push(Block { tallies: List.filled(@transaction_count, Tally {}) })
+  }
 }
 
 // Calls `visit` with each block that could take the bundle, and the bits that it would have left.
@@ -31,43 +65,53 @@ pub fn Packing.new(card: Card, bundles: [Bundle]) -> Packing {
 pub inline fn Packing.each_spot(self, id: BundleId, visit: fn(Address, Int)) {
   bundle = @bundles[id]
   room = @card.block_bits() - bundle.bits
-  var empty_sector = @sectors.size
+  var saw_empty_sector = false
   for sector_number, sector in @sectors {
-    if sector.bundle_count == 0 {
-      empty_sector = min(empty_sector, sector_number)
-    } else if sector.terms.can_share(bundle.terms) {
-      var empty_block = sector.blocks.size
-      for block_number, block in sector.blocks {
-        if block.members.is_empty() {
-          empty_block = min(empty_block, block_number)
-        } else if block.used_bits <= room {
-          visit(Address { sector: sector_number, block: block_number }, room - block.used_bits)
-        }
-      }
-
-      if empty_block < @card.blocks_per_sector {
-        visit(Address { sector: sector_number, block: empty_block }, room)
-      }
+    if sector.bundle_count == 0 and replace(edit saw_empty_sector, true) { continue }
+    if not sector.terms.can_share(bundle.terms) { continue }
+    var saw_empty_block = false
+    for block_number, block in sector.blocks {
+      if block.used_bits > room { continue }
+      if block.members.is_empty() and replace(edit saw_empty_block, true) { continue }
+      visit(Address { sector: sector_number, block: block_number }, room - block.used_bits)
     }
   }
+}
 
-  if empty_sector < @card.sectors { visit(Address { sector: empty_sector, block: 0 }, room) }
+// Returns how much the total time would grow if the bundle were put here.
+pub fn Packing.added_ms(self, id: BundleId, address: Address) -> Int {
+  sector = @sectors[address.sector]
+  block = sector.blocks[address.block]
+
+  // The taps that replaced the whole block have to read it now, unless they replace this too.
+  var opens = 0, reads = block.blind_taps, writes = 0
+  for use in @bundles[id].uses {
+    taps = Int(use.taps)
+    tally = block.tallies[use.transaction]
+    opens += taps * Int(sector.used[use.transaction] == 0)
+    reads += taps
+      * (Int(tally.used == 0) - Int(use.replaces & (tally.replaced == block.members.size)))
+    writes += taps * Int(use.writes & (tally.written == 0))
+  }
+
+  open_ms * opens + read_ms * reads + write_ms * writes
 }
 
 pub fn Packing.put(edit self, id: BundleId, address: Address) {
   require @homes[id] is none
 
-  bundle = @bundles[id]
-  while @sectors.size <= address.sector { @sectors.push(Sector {}) }
-  edit sector = @sectors[address.sector]
-  sector.bundle_count += 1
-  sector.terms.add(bundle.terms)
-
-  while sector.blocks.size <= address.block { sector.blocks.push(Block {}) }
-  edit block = sector.blocks[address.block]
-  block.members.push(id)
-  block.used_bits += bundle.bits
+  @reach(Address { ..address, block: address.block + 1 })
+  @reach(Address { sector: address.sector + 1, block: 0 })
+  @total_ms += @added_ms(id, address)
   @homes[id] = address
+
+  edit sector = @sectors[address.sector]
+  sector.terms.add(@bundles[id].terms)
+  edit members = sector.blocks[address.block].members
+  @sectors_used += Int(sector.bundle_count == 0)
+  @blocks_used += Int(members.is_empty())
+  members.push(id)
+  @recount(id, address, 1)
 }
 
 // Takes these bundles off the card, if they're on it.
@@ -75,12 +119,13 @@ pub fn Packing.take_out(edit self, ids: [BundleId]) {
   for id in ids {
     address = @homes[id].take() else continue
     edit sector = @sectors[address.sector]
-    sector.bundle_count -= 1
     sector.has_stale_terms = true
-
-    edit block = sector.blocks[address.block]
-    _ = block.members.swap_remove(block.members.find(id) else panic("a bundle is in its home"))
-    block.used_bits -= @bundles[id].bits
+    edit members = sector.blocks[address.block].members
+    _ = members.swap_remove(members.find(id) else panic("a bundle is in its home"))
+    @sectors_used -= Int(sector.bundle_count == 1)
+    @blocks_used -= Int(members.is_empty())
+    @recount(id, address, -1)
+    @total_ms -= @added_ms(id, address)
   }
 
   // One bundle's terms can't be subtracted, so a sector's are added up again from what's left.
@@ -89,6 +134,31 @@ pub fn Packing.take_out(edit self, ids: [BundleId]) {
     sector.terms.clear()
     for block in sector.blocks {
       for id in block.members { sector.terms.add(@bundles[id].terms) }
+    }
+  }
+}
+
+// Updates the counts after a bundle has joined a block's members or left them.
+fn Packing.recount(edit self, id: BundleId, address: Address, change: i32) {
+  edit sector = @sectors[address.sector]
+  sector.bundle_count += change
+  for use in @bundles[id].uses { sector.used[use.transaction] += change }
+
+  edit block = sector.blocks[address.block]
+  block.used_bits += Int(change) * @bundles[id].bits
+  for use in @bundles[id].uses {
+    edit tally = block.tallies[use.transaction]
+    tally.used += change
+    if use.writes { tally.written += change }
+    if use.replaces { tally.replaced += change }
+  }
+
+  // A transaction that replaces the whole block is among the uses of any one member.
+  block.blind_taps = 0
+  member = block.members.first() else return
+  for use in @bundles[member].uses {
+    if block.tallies[use.transaction].replaced == block.members.size {
+      block.blind_taps += use.taps
     }
   }
 }

@@ -29,7 +29,7 @@ pub fn lay_out(design: Design, effort: search.Effort) -> Layout {
     }
   }
 
-  packed = search.pack(design.card, movable, effort)
+  packed = search.pack(design, movable, effort)
   for id in packed.left_out() {
     bundle = movable[id]
     obstacle = obstacle_on_card(packed, bundle)

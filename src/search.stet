@@ -3,7 +3,7 @@
 // time, so a design gets the same answer on every run.
 import random
 import ./bundles { Bundle, BundleId }
-import ./design { Card }
+import ./design { Design }
 import ./layout { Address }
 import ./packing { Packing }
 import ./shuffle { Shuffle }
@@ -14,8 +14,8 @@ pub type Effort = u16 where it >= 1
 pub const default_effort = 10
 
 // Any bundle that's left out has no spot in the packing that's returned.
-pub fn pack(card: Card, bundles: [Bundle], effort: Effort) -> Packing {
-  var start = Packing.new(card, bundles)
+pub fn pack(design: Design, bundles: [Bundle], effort: Effort) -> Packing {
+  var start = Packing(design.card, bundles, design.transactions.size)
   fill_gaps(edit start)
   fit(start, random.new(0), move_budget(bundles.size, effort))
 }
