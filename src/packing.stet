@@ -31,13 +31,13 @@ pub type Sector {
 pub type Packing {
   pub readonly card: Card,
   pub readonly bundles: [Bundle],
-  transaction_count: Size,
+  pub readonly transaction_count: Size,
   pub readonly sectors: List<Sector> = [],
   // Where each bundle is, if it's on the card.
   pub readonly homes: List<Address?>,
   pub readonly total_ms: Int = 0,
-  pub readonly sectors_used: Int = 0,
-  pub readonly blocks_used: Int = 0,
+  sectors_used: Int = 0,
+  blocks_used: Int = 0,
 }
 
 // Each bundle has to fit in an empty card.
@@ -138,6 +138,14 @@ pub fn Packing.take_out(edit self, ids: [BundleId]) {
   }
 }
 
+// Goes back to the homes that this packing had earlier.
+pub fn Packing.restore(edit self, homes: [Address?]) {
+  @take_out(List.filled_by(homes.size, id => BundleId(id)))
+  for id, home in homes {
+    if home is some(address) { @put(id, address) }
+  }
+}
+
 // Updates the counts after a bundle has joined a block's members or left them.
 fn Packing.recount(edit self, id: BundleId, address: Address, change: i32) {
   edit sector = @sectors[address.sector]
@@ -162,6 +170,9 @@ fn Packing.recount(edit self, id: BundleId, address: Address, change: i32) {
     }
   }
 }
+
+// Less is better: first the time, then the sectors that are used, and then the blocks.
+pub fn Packing.cost(self) -> (Int, Int, Int) { (@total_ms, @sectors_used, @blocks_used) }
 
 // Returns a score that's higher when the free bits are gathered in a few blocks.
 pub fn Packing.tightness(self) -> F64 {

@@ -24,9 +24,9 @@ test "the running totals agree with the model after any moves" (seed: u64) {
       }
     }
 
-    expect (packed.total_ms, packed.sectors_used, packed.blocks_used) == model.cost(small, blocks)
+    expect packed.cost() == model.cost(small, blocks)
   }
 
   packed.take_out(List.filled_by(movable.size, id => BundleId(id)))
-  expect (packed.total_ms, packed.sectors_used, packed.blocks_used) == (0, 0, 0)
+  expect packed.cost() == (0, 0, 0)
 }

@@ -1,6 +1,7 @@
 import random
 import ./model
 import ./parse { parse }
+import ./tap { Tap }
 
 fn plan(text: Str) -> Layout { lay_out(parse(text), search.default_effort) }
 
@@ -74,14 +75,36 @@ test "fills every bit of a card whose blocks were cut up at random" {
   expect obstacles("card 4 sectors 2 blocks 16 bytes\n{fields}").is_empty()
 }
 
-test "a small design gets a layout exactly when trying every way finds one" (seed: u64) {
+test "a small design gets the best layout that trying every way finds, if it has one" (seed: u64) {
   small = model.small_design(seed)
-  var exists = false
-  model.each_legal(small, _ => { exists = true })
-  _ = lay_out(small, 1) catch failure {
-    expect not exists and not failure.unplaced.is_empty()
+  var costs = List<(Int, Int, Int)>()
+  model.each_legal(small, blocks => costs.push(model.cost(small, blocks)))
+  planned = lay_out(small, search.default_effort) catch failure {
+    expect costs.is_empty() and not failure.unplaced.is_empty()
     return
   }
 
-  expect exists
+  blocks = planned.places.map(place => {
+    place.address.sector * small.card.blocks_per_sector + place.address.block
+  })
+
+  expect model.cost(small, blocks) == costs.min()
+
+  // The stations' lists take the time that the search counted on.
+  listed_ms = small.transactions.sum(each => each.taps * Tap.plan(planned, each).ms())
+  expect listed_ms == model.cost(small, blocks).0
+}
+
+test "the more common tap gets its fields in one block" {
+  (weigh, pay, partner) = each((100, 1, 1), (1, 100, 2))
+  planned = plan("""
+    card 1 sector 2 blocks 2 bytes
+    station desk
+    field member 1 byte read desk
+    field weight 1 byte read desk
+    field owed 1 byte read desk
+    transaction weigh at desk taps {weigh} read member weight
+    transaction pay at desk taps {pay} read member owed
+    """)
+  expect planned.address(0) == planned.address(partner)
 }

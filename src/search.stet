@@ -1,23 +1,35 @@
 // Chooses a block for each bundle. The problem includes both bin packing and graph coloring, so
 // this is a local search, which may miss a layout. Its seed is fixed and it counts moves and not
 // time, so a design gets the same answer on every run.
+import parallel
 import random
 import ./bundles { Bundle, BundleId }
 import ./design { Design }
 import ./layout { Address }
 import ./packing { Packing }
-import ./shuffle { Shuffle }
+import ./shuffle { Aim, Shuffle }
 
 // The time that the search may take is proportional to this.
 pub type Effort = u16 where it >= 1
 
 pub const default_effort = 10
 
+// Separate searches, which run side by side. It's fixed so that the cores don't affect the answer.
+const attempts = 4
+
 // Any bundle that's left out has no spot in the packing that's returned.
 pub fn pack(design: Design, bundles: [Bundle], effort: Effort) -> Packing {
   var start = Packing(design.card, bundles, design.transactions.size)
   fill_gaps(edit start)
-  fit(start, random.new(0), move_budget(bundles.size, effort))
+  budget = move_budget(bundles.size, effort)
+  results = parallel.filled_by(attempts, attempt => {
+    fitted = fit(start, random.stream(1, attempt), budget)
+    if not fitted.left_out().is_empty() { return fitted }
+    shorten(fitted, random.stream(2, attempt), budget)
+  })
+
+  results.min_by(packed => (packed.left_out().sum(id => bundles[id].bits), packed.cost()))
+    else panic("there's an attempt")
 }
 
 // Returns how many times a search may move a bundle. More bundles need more moves, but each move
@@ -52,7 +64,7 @@ fn fit(take start: Packing, rng: random.Rng, budget: Int) -> Packing {
     old_tightness = step.packed.tightness()
     step.lift(waiting)
     moves += step.lifted.size
-    for index in 0..step.lifted.size { _ = step.put_down(step.lifted[index]) }
+    for index in 0..step.lifted.size { _ = step.put_down(step.lifted[index], :tight_fit) }
 
     still_waiting.clear()
     for id in waiting {
@@ -77,4 +89,33 @@ fn fit(take start: Packing, rng: random.Rng, budget: Int) -> Packing {
 
   fill_gaps(edit best)
   best
+}
+
+// Makes the taps shorter while keeping every bundle on the card, by simulated annealing.
+fn shorten(take start: Packing, rng: random.Rng, budget: Int) -> Packing {
+  // At first a step may add time to the most common tap, and at the end not even to the rarest.
+  taps = start.bundles.flat_map(bundle => bundle.uses.map(use => use.taps)).filter(n => n > 0)
+  hottest = 3.0 * F64(taps.max() else 1)
+  coldest = 0.3 * F64(taps.min() else 1)
+
+  var best = start.homes, least = start.cost()
+  var step = Shuffle(start, rng), moves = 0
+  while moves < budget {
+    temperature = hottest * (coldest / hottest).pow(F64(moves) / F64(budget))
+    old_ms = step.packed.total_ms
+    step.lift([])
+    moves += step.lifted.size + 1
+
+    // On a crowded card, the quickest spots often leave the last bundle without one.
+    aim: Aim = if step.rng.chance(0.1) { :tight_fit } else { :short_taps }
+    allowed_ms = -temperature * (1.0 - step.rng.float()).ln()
+    if not step.put_all_down(aim) or F64(step.packed.total_ms - old_ms) > allowed_ms {
+      step.undo()
+    } else if step.packed.cost() < least {
+      (best, least) = (step.packed.homes, step.packed.cost())
+    }
+  }
+
+  step.restore(best)
+  step.packed
 }

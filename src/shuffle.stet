@@ -19,11 +19,18 @@ pub type Shuffle {
   old_homes: List<Address?> = [],
   pub readonly is_lifted: List<Bool>,
   candidates: List<BundleId> = [],
+  // The bundles that each transaction uses.
+  used_by: List<List<BundleId>>,
 }
 
 pub fn Shuffle.new(take packed: Packing, take rng: random.Rng) -> Shuffle {
   is_lifted = List.filled(packed.bundles.size, false)
-  Shuffle { packed, rng, is_lifted }
+  var used_by = List.filled(packed.transaction_count, List<BundleId>())
+  for id, bundle in packed.bundles {
+    for use in bundle.uses { used_by[use.transaction].push(id) }
+  }
+
+  Shuffle { packed, rng, is_lifted, used_by }
 }
 
 // Starts a step with a few bundles and their neighbors, and some of those that are waiting for a
@@ -46,7 +53,7 @@ pub fn Shuffle.lift(edit self, waiting: [BundleId]) {
   @packed.take_out(@lifted)
 }
 
-type Reach = bundle | block | sector
+type Reach = bundle | block | sector | transaction
 
 fn Shuffle.add_neighbors(edit self, id: BundleId) {
   address = @packed.homes[id] else return
@@ -55,6 +62,10 @@ fn Shuffle.add_neighbors(edit self, id: BundleId) {
     :bundle => @candidates.push(id)
     :block => @candidates.extend(blocks[address.block].members)
     :sector => for block in blocks { @candidates.extend(block.members) }
+    :transaction => {
+      shared = @rng.choice(@packed.bundles[id].uses) else return
+      @candidates.extend(@used_by[shared.transaction])
+    }
   }
 }
 
@@ -68,21 +79,35 @@ fn Shuffle.choose_from_candidates(edit self) {
   @candidates.clear()
 }
 
-// Puts a lifted bundle in the spot that it fills best, apart from a few that are skipped at random.
-// Returns false if it has no spot.
-pub fn Shuffle.put_down(edit self, id: BundleId) -> Bool {
-  var best: Address? = none, least_spare = Int.max_value()
+pub type Aim = tight_fit | short_taps
+
+// Puts a lifted bundle in the best spot, apart from a few that are skipped at random. Returns false
+// if it has no spot.
+pub fn Shuffle.put_down(edit self, id: BundleId, aim: Aim) -> Bool {
+  var best: Address? = none, least = (Int.max_value(), 0)
   @packed.each_spot(id, (address, spare_bits) => {
-    if spare_bits < least_spare {
-      if best is none or not @rng.chance(skip_chance) {
-        (best, least_spare) = (address, spare_bits)
-      }
+    price = (if aim is :short_taps { @packed.added_ms(id, address) } else { 0 }, spare_bits)
+    if price < least and not @rng.chance(skip_chance) {
+      (best, least) = (address, price)
+    } else if best is none {
+      best = address
     }
   })
 
   @packed.put(id, best else return false)
   true
 }
+
+// Puts down every lifted bundle, and returns false as soon as one has no spot.
+pub fn Shuffle.put_all_down(edit self, aim: Aim) -> Bool {
+  for index in 0..@lifted.size {
+    if not @put_down(@lifted[index], aim) { return false }
+  }
+
+  true
+}
+
+pub fn Shuffle.restore(edit self, homes: [Address?]) { @packed.restore(homes) }
 
 pub fn Shuffle.undo(edit self) {
   @packed.take_out(@lifted)
