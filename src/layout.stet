@@ -16,6 +16,8 @@ pub data Layout {
 
 pub fn Layout.address(self, id: FieldId) -> Address { @places[id].address }
 
+pub fn Layout.grant(self, id: FieldId) -> read Access { @grants[@address(id).sector] }
+
 pub spec fn is_sound(design: Design, layout: Layout) -> Bool {
   fits_card(design, layout)
     and has_no_overlap(design, layout)
@@ -95,8 +97,6 @@ pub fn Layout.passes_check(self, design: Design) -> Bool {
     and @check_groups(design)
     and @check_transactions(design)
 }
-
-fn Layout.grant(self, id: FieldId) -> read Access { @grants[@address(id).sector] }
 
 fn Layout.end_bit(self, design: Design, id: FieldId) -> Int {
   @places[id].first_bit + design.fields[id].bits

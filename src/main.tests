@@ -24,7 +24,7 @@ const small = """
   field sacks 7 bits write scale
   field weight 3 bytes write scale
   field is_wet 1 bit write scale
-  field day 4 bytes write scale
+  field day 4 bytes read visitor write scale office
   together sacks weight is_wet
   transaction enroll at office taps 1 write member
   transaction weigh at scale taps 100 read member sacks write day sacks weight
@@ -45,6 +45,8 @@ test "prints the card map and each station's list" with scenarios {
       enroll: 1 tap of 14 ms
         open   sector 0
         write  block 0.0  member
+      allowed but unused, so not granted: read day
+      allowed but unused, so not granted: write day
 
     Station scale
       weigh: 100 taps of 34 ms
@@ -58,6 +60,7 @@ test "prints the card map and each station's list" with scenarios {
 
     Station visitor
       no transactions
+      allowed but unused, so not granted: read day
 
     Uses 3 blocks in 2 of 4 sectors. Total time for 101 taps: 3,414 ms.
 

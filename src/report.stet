@@ -1,6 +1,6 @@
 // The text that the command prints: the card map and the stations' lists, or what wasn't placed.
 import unicode
-import ./design { Design, FieldId, StationId, Transaction }
+import ./design { Access, Design, FieldId, StationId, Transaction }
 import ./layout { Address, Layout }
 import ./planner { NoLayout, Unplaced }
 import ./tap { Tap }
@@ -50,6 +50,20 @@ fn Report.add_station(edit self, station: StationId) {
   own = @design.transactions.filter(transaction => transaction.station == station)
   if own.is_empty() { @text.add("  no transactions\n") }
   for transaction in own { @add_transaction(transaction) }
+  @add_ungranted("read", access => access.readers.has(station))
+  @add_ungranted("write", access => access.writers.has(station))
+}
+
+// Lists the fields for which the design allows a right that the card won't grant. Otherwise the
+// buyer might only find out once the cards were issued.
+fn Report.add_ungranted(edit self, action: Str, has_right: fn(Access) -> Bool) {
+  var ids = List<FieldId>()
+  for id, field in @design.fields {
+    if has_right(field.allowed) and not has_right(@layout.grant(id)) { ids.push(id) }
+  }
+
+  if ids.is_empty() { return }
+  @text.add("  allowed but unused, so not granted: {action} {field_names(@design, ids)}\n")
 }
 
 fn Report.add_transaction(edit self, transaction: Transaction) {
