@@ -49,13 +49,15 @@ spec fn has_no_overlap(design: Design, layout: Layout) -> Bool {
   }
 }
 
+spec fn is_placed(layout: Layout, id: FieldId) -> Bool { id < layout.places.size }
+
 // What the card lets a station do to a field, which depends only on the field's sector.
 spec fn can_read(layout: Layout, station: StationId, id: FieldId) -> Bool {
-  layout.grants[layout.places[id].address.sector].readers.has(station)
+  is_placed(layout, id) and layout.grants[layout.places[id].address.sector].readers.has(station)
 }
 
 spec fn can_write(layout: Layout, station: StationId, id: FieldId) -> Bool {
-  layout.grants[layout.places[id].address.sector].writers.has(station)
+  is_placed(layout, id) and layout.grants[layout.places[id].address.sector].writers.has(station)
 }
 
 // No station can read or write a field that it was denied.
@@ -72,7 +74,11 @@ spec fn leaks_nothing(design: Design, layout: Layout) -> Bool {
 spec fn keeps_groups_whole(design: Design, layout: Layout) -> Bool {
   every group in design.groups {
     every a in group {
-      every b in group { layout.places[a].address == layout.places[b].address }
+      every b in group {
+        is_placed(layout, a)
+          and is_placed(layout, b)
+          and layout.places[a].address == layout.places[b].address
+      }
     }
   }
 }

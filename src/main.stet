@@ -12,7 +12,7 @@ import ./search
 // Lays out a member card's fields in blocks and sectors.
 data Options {
   file: cli.FileOrDash?,  // the design, which is read from standard input if there's no file
-  effort: search.Effort = search.default_effort,  // how long to search, from 1 to 65535
+  effort: search.Effort = search.default_effort,  // how long to search
 }
 
 Options is cli.Cli { file as "FILE", effort as "--effort N" }

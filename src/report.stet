@@ -1,11 +1,14 @@
 // The text that the command prints: the card map and the stations' lists, or what wasn't placed.
 import unicode
 import ./design { Access, Design, FieldId, StationId, Transaction }
-import ./layout { Address, Layout }
+import ./layout { Address, Layout, is_sound }
 import ./planner { NoLayout, Unplaced }
 import ./tap { Tap }
 
 pub fn of_layout(design: Design, layout: Layout) -> Text {
+  // No map is printed for a layout that breaks a rule.
+  proved require is_sound(design, layout)
+
   var contents = Map<Address, List<FieldId>>()
   for id, place in layout.places { contents.get_or_insert(place.address, []).push(id) }
   for _, edit ids in contents { ids.sort_by(id => layout.places[id].first_bit) }
