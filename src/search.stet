@@ -21,7 +21,7 @@ const attempts = 4
 pub fn pack(design: Design, bundles: [Bundle], effort: Effort) -> Packing {
   var start = Packing(design.card, bundles, design.transactions.size)
   fill_gaps(edit start)
-  budget = move_budget(bundles.size, effort)
+  budget = move_budget(bundles, effort)
   results = parallel.filled_by(attempts, attempt => {
     fitted = fit(start, random.stream(1, attempt), budget)
     if not fitted.left_out().is_empty() { return fitted }
@@ -32,11 +32,12 @@ pub fn pack(design: Design, bundles: [Bundle], effort: Effort) -> Packing {
     else panic("there's an attempt")
 }
 
-// Returns how many times a search may move a bundle. More bundles need more moves, but each move
-// then takes longer, so the second limit holds the time about level.
-fn move_budget(bundle_count: Size, effort: Effort) -> Int {
-  if bundle_count == 0 { return 0 }
-  Int(effort) * min(1000 * bundle_count, 30_000_000 / bundle_count)
+// Returns how many times a search may move a bundle. More bundles need more moves, but bundles
+// and their uses make each move slower, so the second limit holds the time about level.
+fn move_budget(bundles: [Bundle], effort: Effort) -> Int {
+  if bundles.is_empty() { return 0 }
+  move_cost = bundles.sum(bundle => 1 + bundle.uses.size)
+  Int(effort) * min(1000 * bundles.size, 300_000_000 / move_cost)
 }
 
 // Adds each bundle that's left out and has a spot, largest first, where it fits most tightly.
