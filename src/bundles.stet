@@ -35,6 +35,9 @@ pub fn Terms.can_share(self, other: Terms) -> Bool {
   not @needed.has_any(other.denied) and not other.needed.has_any(@denied)
 }
 
+// Returns a key that's the same for terms that deny the same rights.
+pub fn Terms.denials(self) -> List<u64> { copy @denied.key() }
+
 // Returns the least access that meets the terms.
 pub fn Terms.grant(self) -> Access {
   var access = Access {}

@@ -36,7 +36,7 @@ pub type Packing {
   // Where each bundle is, if it's on the card.
   pub readonly homes: List<Address?>,
   pub readonly total_ms: Int = 0,
-  sectors_used: Int = 0,
+  pub readonly sectors_used: Int = 0,
   blocks_used: Int = 0,
 }
 
@@ -178,6 +178,8 @@ pub fn Packing.cost(self) -> (Int, Int, Int) { (@total_ms, @sectors_used, @block
 pub fn Packing.tightness(self) -> F64 {
   @sectors.sum(sector => sector.blocks.sum(block => F64(block.used_bits).powi(2)))
 }
+
+pub fn Packing.left_out_bits(self) -> Int { @left_out().sum(id => @bundles[id].bits) }
 
 pub fn Packing.left_out(self) -> List<BundleId> {
   List.filled_by(@homes.size, id => BundleId(id)).filter(id => @homes[id] is none)

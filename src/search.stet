@@ -19,8 +19,7 @@ const attempts = 4
 
 // Any bundle that's left out has no spot in the packing that's returned.
 pub fn pack(design: Design, bundles: [Bundle], effort: Effort) -> Packing {
-  var start = Packing(design.card, bundles, design.transactions.size)
-  fill_gaps(edit start)
+  start = first_packing(design, bundles)
   budget = move_budget(bundles, effort)
   results = parallel.filled_by(attempts, attempt => {
     fitted = fit(start, random.stream(1, attempt), budget)
@@ -28,8 +27,7 @@ pub fn pack(design: Design, bundles: [Bundle], effort: Effort) -> Packing {
     shorten(fitted, random.stream(2, attempt), budget)
   })
 
-  results.min_by(packed => (packed.left_out().sum(id => bundles[id].bits), packed.cost()))
-    else panic("there's an attempt")
+  results.min_by(packed => (packed.left_out_bits(), packed.cost())) else panic("there's an attempt")
 }
 
 // Returns how many times a search may move a bundle. More bundles need more moves, but bundles
@@ -40,12 +38,33 @@ fn move_budget(bundles: [Bundle], effort: Effort) -> Int {
   Int(effort) * min(1000 * bundles.size, 300_000_000 / move_cost)
 }
 
-// Adds each bundle that's left out and has a spot, largest first, where it fits most tightly.
+// Packs the card in two quick ways, and returns the fuller. Mixing any bundles that can share saves
+// sectors when there are many different permissions, but it can also spoil a sector for the rest.
+fn first_packing(design: Design, bundles: [Bundle]) -> Packing {
+  var mixed = Packing(design.card, bundles, design.transactions.size), grouped = copy mixed
+  fill_gaps(edit mixed)
+  if mixed.left_out_bits() == 0 { return mixed }
+
+  for _, alike in grouped.left_out().group_by(id => bundles[id].terms.denials()) {
+    add_largest_first(edit grouped, alike, first_sector: grouped.sectors_used)
+  }
+
+  fill_gaps(edit grouped)
+  if grouped.left_out_bits() < mixed.left_out_bits() { grouped } else { mixed }
+}
+
 fn fill_gaps(edit packed: Packing) {
-  for id in packed.left_out().sorted_by(id => -packed.bundles[id].bits) {
+  add_largest_first(edit packed, packed.left_out(), first_sector: 0)
+}
+
+// Puts each of these bundles where it fits most tightly, if it fits in `first_sector` or after it.
+fn add_largest_first(edit packed: Packing, ids: [BundleId], first_sector: Int) {
+  for id in ids.sorted_by(id => -packed.bundles[id].bits) {
     var best: Address? = none, least_spare = Int.max_value()
     packed.each_spot(id, (address, spare_bits) => {
-      if spare_bits < least_spare { (best, least_spare) = (address, spare_bits) }
+      if address.sector >= first_sector and spare_bits < least_spare {
+        (best, least_spare) = (address, spare_bits)
+      }
     })
 
     if best is some(address) { packed.put(id, address) }
@@ -56,7 +75,7 @@ fn fill_gaps(edit packed: Packing) {
 fn fit(take start: Packing, rng: random.Rng, budget: Int) -> Packing {
   bundles = start.bundles
   var best = start, waiting = start.left_out(), still_waiting = List<BundleId>()
-  var fewest_bits = waiting.sum(id => bundles[id].bits)
+  var fewest_bits = start.left_out_bits()
 
   // A bundle grows more urgent while it waits, until it pushes out others that are easier to place.
   var urgency = bundles.map(bundle => F64(bundle.bits))
