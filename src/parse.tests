@@ -98,3 +98,13 @@ test "a transaction can't use a field that its station is denied" {
   expect mistake_in("transaction t at office taps 1 read sacks") == "office may not read sacks"
   expect mistake_in("transaction t at scale taps 1 write member") == "scale may not write member"
 }
+
+test "damaged text is read or refused, and never panics" (position: u16, new_byte: u8?) {
+  var damaged = copy sample.bytes
+  index = Int(position) % damaged.size
+  if new_byte is some(byte) { damaged[index] = byte } else { damaged.truncate(index) }
+  _ = parse(damaged.utf8_lossy()) catch mistake {
+    expect 1 <= mistake.line_number <= 10
+    return
+  }
+}

@@ -18,8 +18,21 @@ expect_text() {
   grep -qF -- "$2" "$1" || { echo "expected '$2' in $1, but got: $(cat "$1")"; exit 1; }
 }
 
-echo 'card 1 sector 1 block 1 byte' > empty.card
-expect_exit 0 "$PROGRAM" empty.card
+example="$(dirname "$0")/../examples/cocoa.card"
+expect_exit 0 "$PROGRAM" "$example"
+expect_text out 'Uses 6 blocks in 5 of 8 sectors. Total time for 59 taps: 1,778 ms.'
+
+# Each of the four stations writes fields of its own, so three sectors are too few.
+sed 's/^card 8 /card 3 /' "$example" > small.card
+expect_exit 1 "$PROGRAM" small.card
+expect_text err 'graded_sack grade moisture: no sector is free'
+test ! -s out
+
+expect_exit 2 "$PROGRAM" --effort 0 "$example"
+
+if [ -w /dev/full ]; then
+  expect_exit 3 sh -c '"$0" "$1" > /dev/full' "$PROGRAM" "$example"
+fi
 
 expect_exit 2 "$PROGRAM" missing
 expect_text err 'no such file or folder'

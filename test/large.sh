@@ -1,0 +1,35 @@
+#!/bin/sh
+# Lays out crowded cards that are far larger than a member card needs to be.
+set -eu
+
+# Prints a design for a card with $1 sectors of 4 blocks. It's made by cutting 120 bits of each block
+# into 4 fields, so it's known to have a layout. Each station writes its own sectors.
+design() {
+  awk -v sectors="$1" 'BEGIN {
+    print "card", sectors, "sectors 4 blocks 16 bytes"
+    for (s = 0; s < 8; s++) print "station s" s
+    for (b = 0; b < 4 * sectors; b++) {
+      owner = int(b / 4) % 8
+      bits[0] = 1 + b % 13; bits[1] = 20 + b * 7 % 23; bits[2] = 32
+      bits[3] = 120 - bits[0] - bits[1] - bits[2]
+      for (i = 0; i < 4; i++) {
+        print "field f" b "_" i, bits[i], "bits read s" (owner + 1) % 8, "write s" owner
+      }
+      print "together f" b "_0 f" b "_2"
+      if (b % 4 == 3) {
+        print "transaction w" b, "at s" owner, "taps", 1 + b * 37 % 500,
+          "read f" b - 1 "_1 write f" b "_0 f" b "_2 f" b - 2 "_3"
+        print "transaction r" b, "at s" (owner + 1) % 8, "taps", 1 + b % 9, "read f" b "_1 f" b - 3 "_0"
+      }
+    }
+  }'
+}
+
+for sectors in 40 256; do
+  design "$sectors" > large.card
+  "$PROGRAM" large.card > map
+  test "$(grep -cE ' bits? [0-9]' map)" = "$((16 * sectors))"
+done
+
+# The search runs on several threads, and still gives the same map each time.
+"$PROGRAM" large.card | cmp - map
