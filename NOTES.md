@@ -23,3 +23,15 @@ SPEC.md is a brief, so these were decided here. The owner may want them otherwis
 4. Every station can do its transactions, and its list has every block that they need.
 5. Writing one field never wipes out another in the same block.
 6. If no layout is found, I'm told which fields couldn't be placed, and I get no map.
+
+## Other rules
+- `together` lines that have a field in common put all of their fields in one block.
+- A transaction may write only some of a `together` line's fields.
+- A transaction that uses a field that its station is denied is a mistake in the input (exit 2).
+- Names are made of ASCII letters, digits, `_` and `-`, and can't be `read` or `write`. Case matters.
+- A number is at most 4,294,967,295, and only `taps` may be 0. `--effort` is from 1 to 65,535.
+- In a block, fields of whole bytes come first, so that each starts on a byte. Bits count from 0.
+- Blocks are written in the order that the transaction names their fields. A block with several of
+  them goes where its last is named, so the field that's named last is never written early.
+- When not everything fits, the search leaves out as few bits as it can, whatever the taps need.
+- Sectors that aren't on the map are unused, and grant nothing.

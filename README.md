@@ -1,3 +1,97 @@
 # cardmap
 
-Lays out a member card's fields in blocks and sectors.
+Lays out a member card. Given the fields, the stations and their transactions, it assigns each field
+to a block and a sector, and prints a card map and each station's read and write list.
+
+    stet build
+    tmp/main examples/cocoa.card
+
+With no file, or `-`, it reads standard input. It exits with 0 for a layout, 1 if none was found, 2
+for a mistake in the input or the options, and 3 if the output couldn't be written.
+
+## The card
+The card is invented. It grants reading and writing by sector, and writes one whole block at a time.
+A tap may end between two writes. Opening a sector takes 6 ms, reading a block 3 ms, and writing one
+8 ms.
+
+## A design
+    card 4 sectors 2 blocks 8 bytes   # blocks in each sector, and bytes in each block
+    station office
+    station scale
+
+    field member 4 bytes read scale write office
+    field sacks 10 bits write scale
+    field grams 3 bytes write scale
+    field day 2 bytes write scale
+    together sacks grams
+
+    transaction enroll at office taps 1 write member
+    transaction weigh at scale taps 40 read member sacks grams write sacks grams
+
+- `card` comes first, and a name is declared before it's used. `#` starts a comment.
+- `field` lists the stations that may read it and those that may write it. A writer may read too,
+  and every other station is denied. Either list can be left out.
+- `together` names fields that must change together, so they share a block.
+- `transaction` lists the fields that a station reads and writes in one tap. `taps` is how often it
+  happens, compared with the others.
+
+That design prints:
+
+    Card map
+      sector 0  read: office scale  write: office
+        block 0.0  bits 0-31  member
+      sector 1  read: scale  write: scale
+        block 1.0  bits 0-23   grams
+                   bits 24-39  day
+                   bits 40-49  sacks
+
+    Station office
+      enroll: 1 tap of 14 ms
+        open   sector 0
+        write  block 0.0  member
+
+    Station scale
+      weigh: 40 taps of 26 ms
+        open   sector 0
+        open   sector 1
+        read   block 0.0  member
+        read   block 1.0  grams sacks (to keep day)
+        write  block 1.0  grams sacks
+
+    Uses 2 blocks in 2 of 4 sectors. Total time for 41 taps: 1,054 ms.
+
+`block 1.0` is the first block of sector 1. A station opens its sectors, reads, and then writes, in
+the order shown. `(to keep day)` means that it has to write `day` back as it was. A sector grants
+only the access that transactions need, and a station's list ends with any permissions that this
+leaves out.
+
+If no layout is found, there's no map, and standard error names the fields that were left out. With
+`card 1 sector 2 blocks 8 bytes`, the same design gives:
+
+    cardmap: no layout was found. Couldn't place 1 field:
+      member: no sector is free, and sharing one would give a station denied access
+
+## The search
+It looks for the least total time over all taps, and then for the fewest sectors and blocks. It's a
+local search, so it may miss the best layout, or miss a layout altogether on a card that's almost
+full. `--effort 100` searches ten times as long as the default. A card with 200 fields takes a second
+or two. The same design and effort always give the same map, but a changed design may move any field,
+so keep the map of cards that you've issued.
+
+## What's proved
+**These rules are checked on every run,** before a map is printed. It's proved that no layout reaches
+the printer unless it meets them, and the program would stop with a panic if the search proposed one.
+- No station can read or write a field that it was denied.
+- Fields that must change together are in one block.
+- Every field is inside one block that the card has, and no two overlap.
+- Each station is granted the access that its transactions need.
+
+**These are proved of the lists,** for any layout:
+- A transaction reads and writes the blocks of the fields that it names, and writes no other.
+- If a block that's written holds a field that the transaction doesn't write, it's read too.
+- Every sector that a transaction uses is opened.
+
+**The rest is only tested:** reading the design, the printed text (which the tests follow on a
+simulated card), the order of the writes, naming the fields that weren't placed, and that a layout is
+found and is quick. On designs of up to six fields, the tests compare the search with trying every
+layout.
