@@ -1,24 +1,16 @@
 // Turns a design into a checked layout, or says which fields couldn't be placed and why.
-import ./bundles { Bundle, Clash, bundle_fields }
+import ./bundles { Bundle, bundle_fields }
 import ./design { Design, FieldId }
+import ./failure { NoLayout, Obstacle, Unplaced, UsedSector, is_truthful }
 import ./layout { Address, Layout, Place, is_sound }
 import ./packing { Packing }
 import ./search
 
-pub type Obstacle =
-  // No layout can get around these two.
-  | wider_than_block
-  | clash(Clash)
-  // These two describe the fullest card that the search found.
-  | no_sector_to_share
-  | no_room
-
-pub data Unplaced { fields: List<FieldId>, bits: Size, obstacle: Obstacle }
-
-pub data NoLayout { unplaced: List<Unplaced> }
-
 pub fn lay_out(design: Design, effort: search.Effort) -> Layout {
   claim if succeeds { is_sound(design, result) }
+  claim if fails answer {
+    not answer.unplaced.is_empty() and is_truthful(design, answer)
+  }
 
   var unplaced = List<Unplaced>(), movable = List<Bundle>()
   for bundle in bundle_fields(design) {
@@ -37,7 +29,13 @@ pub fn lay_out(design: Design, effort: search.Effort) -> Layout {
   }
 
   if not unplaced.is_empty() {
-    fail NoLayout { unplaced: unplaced.sorted_by(each => each.fields[0]) }
+    answer = NoLayout {
+      unplaced: unplaced.sorted_by(each => each.fields[0]),
+      sectors: used_sectors(packed).values(),
+    }
+
+    if not answer.passes_check(design) { panic("the list of unplaced fields breaks a rule") }
+    fail answer
   }
 
   proposed = arrange(design, packed)
@@ -56,19 +54,30 @@ fn obstacle_on_card(packed: Packing, bundle: Bundle) -> Obstacle {
   if could_share { :no_room } else { :no_sector_to_share }
 }
 
+// Returns the sectors that hold a field, by their numbers in the packing. They and their blocks are
+// in the order of their first fields.
+fn used_sectors(packed: Packing) -> Map<Size, UsedSector> {
+  var blocks = Map<Address, List<FieldId>>()
+  for id, home in packed.homes {
+    address = home else continue
+    blocks.get_or_insert(address, []).extend(packed.bundles[id].fields)
+  }
+
+  var sectors = Map<Size, UsedSector>()
+  for address, ids in blocks {
+    sectors.get_or_insert(address.sector, UsedSector { blocks: [] }).blocks.push(ids)
+  }
+
+  sectors
+}
+
 // Gives each field its bits. Sectors and blocks are numbered in the order of their first fields,
 // with no gaps.
 fn arrange(design: Design, packed: Packing) -> Layout {
-  var sectors = Map<Size, Map<Size, List<FieldId>>>()
-  for id, home in packed.homes {
-    address = home else panic("every bundle is on the card")
-    edit blocks = sectors.get_or_insert(address.sector, Map())
-    blocks.get_or_insert(address.block, []).extend(packed.bundles[id].fields)
-  }
-
+  sectors = used_sectors(packed)
   var places = List<Place?>.filled(design.fields.size, none)
-  for sector, blocks in sectors.values() {
-    for block, ids in blocks.values() {
+  for sector, used in sectors.values() {
+    for block, ids in used.blocks {
       // Fields of whole bytes go first, so that each of them starts on a byte.
       var first_bit: Size = 0
       for id in ids.sorted_by(id => (design.fields[id].bits % 8 != 0, id)) {
@@ -79,7 +88,7 @@ fn arrange(design: Design, packed: Packing) -> Layout {
   }
 
   Layout {
-    places: places.map(place => place else panic("every field is in a bundle")),
+    places: places.map(place => place else panic("every field is on the card")),
     grants: sectors.keys().map(number => packed.sectors[number].terms.grant()),
   }
 }

@@ -1,8 +1,8 @@
 // The text that the command prints: the card map and the stations' lists, or what wasn't placed.
 import unicode
 import ./design { Access, Design, FieldId, StationId, Transaction }
+import ./failure { NoLayout, Unplaced, is_truthful }
 import ./layout { Address, Layout, is_sound }
-import ./planner { NoLayout, Unplaced }
 import ./tap { Tap }
 
 pub fn of_layout(design: Design, layout: Layout) -> Text {
@@ -129,6 +129,9 @@ fn station_names(design: Design, ids: Set<StationId>) -> Text {
 }
 
 pub fn of_failure(design: Design, failure: NoLayout) -> Text {
+  // No list is printed that's empty or breaks a rule.
+  proved require not failure.unplaced.is_empty() and is_truthful(design, failure)
+
   count = failure.unplaced.sum(unplaced => unplaced.fields.size)
   var text = "no layout was found. Couldn't place {count.with_noun("field")}:"
   for unplaced in failure.unplaced {
