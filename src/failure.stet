@@ -1,6 +1,7 @@
 // The answer when no layout is found, the rules that it has to follow, and the check that it does.
 import ./bundles { Clash }
 import ./design { Access, Design, FieldId, StationId, Transaction }
+import ./layout { Layout, keeps_groups_whole }
 
 pub type Obstacle =
   // No layout can get around these two.
@@ -25,6 +26,7 @@ pub spec fn is_truthful(design: Design, failure: NoLayout) -> Bool {
   lists_each_field_once(design, parts(failure))
     and splits_no_group(design, parts(failure))
     and others_fit(design, failure.sectors)
+    and every entry in failure.unplaced { is_explained(design, failure.sectors, entry) }
 }
 
 // The fields of each block, and of each entry that's left out.
@@ -55,6 +57,66 @@ spec fn others_fit(design: Design, sectors: [UsedSector]) -> Bool {
       and (every block in sector.blocks { width(design, block) <= 8 * design.card.block_bytes })
       and exposes_nothing(design, contents(sector), contents(sector))
   }
+}
+
+// The entry's fields do have to go together, and its size and its reason are true.
+spec fn is_explained(design: Design, sectors: [UsedSector], entry: Unplaced) -> Bool {
+  are_tied(design, entry.fields)
+    and entry.bits == width(design, entry.fields)
+    and is_in_the_way(design, sectors, entry)
+}
+
+spec fn are_tied(design: Design, ids: [FieldId]) -> Bool {
+  ids.size > 0 and every id in ids { is_tied(design, id, ids[0]) }
+}
+
+// The two fields can't be put in different blocks without splitting a group.
+spec fn is_tied(design: Design, a: FieldId, b: FieldId) -> Bool {
+  every layout: Layout {
+    if keeps_groups_whole(design, layout) {
+      layout.places.get(a)?.address == layout.places.get(b)?.address
+    }
+  }
+}
+
+spec fn is_in_the_way(design: Design, sectors: [UsedSector], entry: Unplaced) -> Bool {
+  ids = entry.fields
+  match entry.obstacle {
+    :wider_than_block => entry.bits > 8 * design.card.block_bytes
+    :clash(clash) => {
+      ids.has(clash.needed_for) and ids.has(clash.denied_for) and is_real(design, clash)
+    }
+    :no_sector_to_share => {
+      sectors.size == design.card.sectors
+        and every sector in sectors { not may_join(design, ids, sector) }
+    }
+    :no_room => {
+      sectors.size == design.card.sectors
+        and (any sector in sectors { may_join(design, ids, sector) })
+        and every sector in sectors {
+          is_too_full(design, sector, entry.bits) or not may_join(design, ids, sector)
+        }
+    }
+  }
+}
+
+spec fn is_real(design: Design, clash: Clash) -> Bool {
+  station = clash.right.station
+  allowed = design.fields.get(clash.denied_for)?.allowed else return false
+  match clash.right.action {
+    :read => must_read(design, station, [clash.needed_for]) and not allowed.readers.has(station)
+    :write => must_write(design, station, [clash.needed_for]) and not allowed.writers.has(station)
+  }
+}
+
+spec fn may_join(design: Design, ids: [FieldId], sector: UsedSector) -> Bool {
+  opaque
+  exposes_nothing(design, ids, contents(sector)) and exposes_nothing(design, contents(sector), ids)
+}
+
+spec fn is_too_full(design: Design, sector: UsedSector, bits: Int) -> Bool {
+  sector.blocks.size == design.card.blocks_per_sector
+    and every block in sector.blocks { width(design, block) + bits > 8 * design.card.block_bytes }
 }
 
 spec fn contents(sector: UsedSector) -> [FieldId] { sector.blocks.flat_map(ids => ids) }
@@ -91,7 +153,10 @@ pub fn NoLayout.passes_check(self, design: Design) -> Bool {
   claim if result { is_truthful(design, self) }
 
   lists = @sectors.flat_map(sector => sector.blocks) + @unplaced.map(entry => entry.fields)
-  check_listed_once(design, lists) and check_groups(design, lists) and check_fit(design, @sectors)
+  check_listed_once(design, lists)
+    and check_groups(design, lists)
+    and check_fit(design, @sectors)
+    and @check_reasons(design)
 }
 
 fn check_listed_once(design: Design, lists: [List<FieldId>]) -> Bool {
@@ -122,11 +187,119 @@ fn check_fit(design: Design, sectors: [UsedSector]) -> Bool {
       if total_bits(design, block) > design.card.block_bits() { return false }
     }
 
-    ids = sector.blocks.flat_map(block => block)
+    ids = sector.fields()
     if not all_allow(design, ids, needed_access(design, ids)) { return false }
   }
 
   sectors.size <= design.card.sectors
+}
+
+fn NoLayout.check_reasons(self, design: Design) -> Bool {
+  claim if result {
+    every entry in @unplaced { is_explained(design, @sectors, entry) }
+  }
+
+  grants = @sectors.map(sector => needed_access(design, sector.fields()))
+  for entry in @unplaced {
+    if not check_tied(design, entry.fields) { return false }
+    if entry.bits != total_bits(design, entry.fields) { return false }
+    if not check_obstacle(design, @sectors, grants, entry) { return false }
+  }
+
+  true
+}
+
+// Follows the `together` lines from the first field, until they've led to all the others.
+fn check_tied(design: Design, ids: [FieldId]) -> Bool {
+  claim if result { are_tied(design, ids) }
+
+  first = ids.first() else return false
+  var reached = Set.of([first])
+  while not ids.all(id => reached.has(id)) {
+    invariant every id in reached { is_tied(design, id, first) }
+
+    old_size = reached.size
+    for group in design.groups {
+      invariant every id in reached { is_tied(design, id, first) }
+
+      if group.any(id => reached.has(id)) { reached.extend(group) }
+    }
+
+    if reached.size == old_size { return false }
+  }
+
+  true
+}
+
+fn check_obstacle(
+  design: Design,
+  sectors: [UsedSector],
+  grants: [Access],
+  entry: Unplaced,
+) -> Bool {
+  proved require grants.size == sectors.size
+    and every number, sector in sectors { is_needed(design, contents(sector), grants[number]) }
+  claim if result { is_in_the_way(design, sectors, entry) }
+
+  ids = entry.fields
+  match entry.obstacle {
+    :wider_than_block => entry.bits > design.card.block_bits()
+    :clash(clash) => {
+      ids.has(clash.needed_for) and ids.has(clash.denied_for) and check_clash(design, clash)
+    }
+    :no_sector_to_share | :no_room => {
+      needed = needed_access(design, ids)
+      var could_share = false
+      for number, sector in sectors {
+        invariant could_share == any seen in sectors[..number] { may_join(design, ids, seen) }
+        invariant every seen in sectors[..number] {
+          is_too_full(design, seen, entry.bits) or not may_join(design, ids, seen)
+        }
+
+        if sector.admits(design, grants[number], ids, needed) {
+          if sector.has_room(design, entry.bits) { return false }
+          could_share = true
+        }
+      }
+
+      sectors.size == design.card.sectors and could_share == (entry.obstacle is :no_room)
+    }
+  }
+}
+
+fn check_clash(design: Design, clash: Clash) -> Bool {
+  claim if result { is_real(design, clash) }
+
+  station = clash.right.station
+  needed = needed_access(design, [clash.needed_for])
+  allowed = design.fields[clash.denied_for].allowed
+  match clash.right.action {
+    :read => needed.readers.has(station) and not allowed.readers.has(station)
+    :write => needed.writers.has(station) and not allowed.writers.has(station)
+  }
+}
+
+fn UsedSector.fields(self) -> List<FieldId> { @blocks.flat_map(ids => ids) }
+
+// `granted` is the access that the sector's own fields need, and `needed` is what the new ones do.
+fn UsedSector.admits(
+  self,
+  design: Design,
+  granted: Access,
+  ids: [FieldId],
+  needed: Access,
+) -> Bool {
+  proved require is_needed(design, contents(self), granted) and is_needed(design, ids, needed)
+  claim result == may_join(design, ids, self)
+
+  all_allow(design, ids, granted) and all_allow(design, @fields(), needed)
+}
+
+fn UsedSector.has_room(self, design: Design, bits: Size) -> Bool {
+  claim result or is_too_full(design, self, bits)
+
+  @blocks.size != design.card.blocks_per_sector
+    or @blocks.any(block => total_bits(design, block) + bits <= design.card.block_bits())
 }
 
 fn total_bits(design: Design, ids: [FieldId]) -> Int {
@@ -135,15 +308,16 @@ fn total_bits(design: Design, ids: [FieldId]) -> Int {
   ids.sum(id => design.fields[id].bits)
 }
 
+spec fn is_needed(design: Design, ids: [FieldId], access: Access) -> Bool {
+  every station: StationId {
+    access.readers.has(station) == must_read(design, station, ids)
+      and access.writers.has(station) == must_write(design, station, ids)
+  }
+}
+
 // Returns what a sector has to grant if it holds these fields.
 fn needed_access(design: Design, ids: [FieldId]) -> Access {
-  claim every station: StationId {
-    result.readers.has(station) == must_read(design, station, ids)
-  }
-
-  claim every station: StationId {
-    result.writers.has(station) == must_write(design, station, ids)
-  }
+  claim is_needed(design, ids, result)
 
   var access = Access {}
   for transaction in design.transactions {

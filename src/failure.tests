@@ -18,12 +18,15 @@ const sample = parse("""
   transaction weigh at scale taps 1 write weight tare
   """)
 
+fn scale_clash(needed_for: FieldId, denied_for: FieldId) -> Obstacle {
+  :clash(Clash { right: Right { station: 0, action: :write }, needed_for, denied_for })
+}
+
 fn good_answer() -> NoLayout {
-  clash = Clash { right: Right { station: 0, action: :write }, needed_for: 4, denied_for: 5 }
   NoLayout {
     unplaced: [
       Unplaced { fields: [3], bits: 9, obstacle: :wider_than_block },
-      Unplaced { fields: [4, 5], bits: 2, obstacle: :clash(clash) },
+      Unplaced { fields: [4, 5], bits: 2, obstacle: scale_clash(4, 5) },
       Unplaced { fields: [6], bits: 3, obstacle: :no_room },
       Unplaced { fields: [7], bits: 1, obstacle: :no_sector_to_share },
     ],
@@ -58,4 +61,45 @@ test "the check refuses a list if the other fields aren't shown to fit" {
   }
 
   expect not answer.passes_check(sample)
+}
+
+type ReasonFault =
+  | wrong_size
+  | not_tied
+  | not_too_wide
+  | right_not_needed
+  | right_not_denied
+  | clash_with_outsider
+  | could_share
+  | could_not_share
+
+test "the check refuses a reason that isn't true of the fields" {
+  var answer = good_answer()
+  edit entries = answer.unplaced
+  match each(ReasonFault.all) {
+    :wrong_size => entries[0].bits = 10
+    :not_tied => {
+      _ = entries.remove(3)
+      entries[0] = Unplaced { fields: [3, 7], bits: 10, obstacle: :wider_than_block }
+    }
+    :not_too_wide => entries[2].obstacle = :wider_than_block
+    :right_not_needed => entries[1].obstacle = scale_clash(5, 5)
+    :right_not_denied => entries[1].obstacle = scale_clash(4, 4)
+    :clash_with_outsider => entries[1].obstacle = scale_clash(4, 7)
+    :could_share => entries[2].obstacle = :no_sector_to_share
+    :could_not_share => entries[3].obstacle = :no_room
+  }
+
+  expect not answer.passes_check(sample)
+}
+
+test "the check refuses a reason if the card has a free sector, a free block or just enough bits" {
+  var roomier = copy sample
+  match each(0..3) {
+    0 => roomier.card.sectors = 2
+    1 => roomier.card.blocks_per_sector = 3
+    else => roomier.fields[2].bits = 5
+  }
+
+  expect not good_answer().passes_check(roomier)
 }

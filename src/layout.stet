@@ -71,7 +71,7 @@ spec fn leaks_nothing(design: Design, layout: Layout) -> Bool {
 }
 
 // Any two fields that must change together are in the same block.
-spec fn keeps_groups_whole(design: Design, layout: Layout) -> Bool {
+pub spec fn keeps_groups_whole(design: Design, layout: Layout) -> Bool {
   every group in design.groups {
     every a in group {
       every b in group {
