@@ -1,7 +1,9 @@
 // The answer when no layout is found, the rules that it has to follow, and the check that it does.
+part proofs/width
+
 import ./bundles { Clash }
 import ./design { Access, Design, FieldId, StationId, Transaction }
-import ./layout { Layout, keeps_groups_whole }
+import ./layout { Layout, has_no_overlap, is_sound, keeps_groups_whole }
 
 pub type Obstacle =
   // No layout can get around these two.
@@ -38,7 +40,7 @@ spec fn parts(failure: NoLayout) -> [[FieldId]] {
 spec fn lists_each_field_once(design: Design, lists: [[FieldId]]) -> Bool {
   listed = lists.flat_map(ids => ids)
   (every id in listed { id < design.fields.size })
-    and every id in 0..design.fields.size { listed.count(other => other == id) == 1 }
+    and every id in 0..design.fields.size { listed.count_of(id) == 1 }
 }
 
 // Fields that must change together are named together, or else share a block.
@@ -147,6 +149,23 @@ spec fn must_write(design: Design, station: StationId, ids: [FieldId]) -> Bool {
   any transaction in design.transactions {
     transaction.station == station and transaction.writes.any(id => ids.has(id))
   }
+}
+
+// Nobody is told that fields are too wide for a block, or that they clash, if the design has a
+// layout after all.
+pub proof fn no_false_alarm(design: Design, failure: NoLayout, entry: Unplaced, layout: Layout) {
+  require is_truthful(design, failure), failure.unplaced.has(entry), is_sound(design, layout)
+  claim entry.obstacle is :no_sector_to_share | :no_room
+
+  prove is_explained(design, failure.sectors, entry)
+  prove parts(failure).has(entry.fields)
+
+  part_is_distinct(design, parts(failure), entry.fields)
+  prove every id in entry.fields {
+    layout.places[id].address == layout.places[entry.fields[0]].address
+  }
+
+  block_holds_its_fields(design, layout, entry.fields, 8 * design.card.block_bytes)
 }
 
 pub fn NoLayout.passes_check(self, design: Design) -> Bool {

@@ -38,7 +38,7 @@ spec fn fits_card(design: Design, layout: Layout) -> Bool {
 }
 
 // No bit belongs to two fields.
-spec fn has_no_overlap(design: Design, layout: Layout) -> Bool {
+pub spec fn has_no_overlap(design: Design, layout: Layout) -> Bool {
   every a in 0..design.fields.size {
     every b in 0..a {
       if layout.places[a].address == layout.places[b].address {
