@@ -28,6 +28,12 @@ fn read_text(file: cli.FileOrDash?) -> Text {
 }
 
 fn main() -> u8 {
+  // If no layout is found, the command says so, exits with 1 and prints no map.
+  claim after planner.lay_out(_, _) failed _ { report.of_failure called and io.print_error called }
+  claim if planner.lay_out failed _ { result == 1 }
+  claim before io.with_stdout(_) { planner.lay_out returned _ }
+  claim never uses Stdout except [io.with_stdout, cli.read, cli.report]
+
   options = cli.read<Options>("cardmap") catch e { return cli.report(e) }
   text = read_text(options.file) catch e { return io.report(bad_input, "cardmap: {e}") }
   design = parse(text) catch mistake {
