@@ -1,3 +1,5 @@
+import ./samples
+
 const sample = """
   # A comment, and then a blank line.
 
@@ -35,6 +37,30 @@ test "reads every kind of line, and lets a writer read" {
 
 test "accepts a byte-order mark, tabs and CR LF" {
   expect parse("\u{feff}" + sample.replace("\n", "\r\n").replace(" ", "\t")) == parse(sample)
+}
+
+test "a generated design reads back as it was meant, however it's written" (seed: u64) {
+  meant = samples.varied_design(seed)
+  expect parse(samples.text_of(meant, seed)) == meant
+}
+
+test "a transaction is refused exactly when its station is denied the field" (seed: u64, pick: u8) {
+  meant = samples.varied_design(seed)
+  text = samples.text_of(meant, seed)
+  field = meant.fields[Int(pick) % meant.fields.size]
+  for id, station in meant.stations {
+    for (action, allowed) in [("read", field.allowed.readers), ("write", field.allowed.writers)] {
+      longer = "{text}\ntransaction extra at {station} taps 1 {action} {field.name}"
+      message = mistake_of(longer)?.message
+      expect message
+        == if allowed.has(id) { none } else { "{station} may not {action} {field.name}" }
+    }
+  }
+}
+
+fn mistake_of(text: Str) -> Mistake? {
+  _ = parse(text) catch mistake { return mistake }
+  none
 }
 
 // Returns the message for a line that's added to the sample.
