@@ -3,7 +3,7 @@
 import ./model
 import ./parse { parse }
 import ./planner
-import ./printed { Printed, number, sector_of }
+import ./printed { Printed, Step, number, sector_of }
 import ./samples
 
 // Returns a design as it was meant and what's printed for it, if it has a layout. A small design
@@ -72,37 +72,100 @@ test "a sector grants just what the transactions need" (seed: u64) {
   expect printed.rights == needed
 }
 
+type Value = original | updated | wiped
+
+// A card at a station that does just what each step says. The station only learns the fields that a
+// read names, and a write wipes whatever it was told neither to change nor to keep.
+type Visit {
+  printed: read Printed,
+  station: Str,
+  card: Map<Text, Value>,
+  opened: Set<Text> = Set(),
+  learned: Set<Text> = Set(),
+  kept: Set<Text> = Set(),
+}
+
+fn Visit.follow(edit self, step: Step) {
+  if step.action == "open" {
+    expect @printed.allows(@station, "read", step.target)
+    expect @opened.add(step.target)
+    return
+  }
+
+  expect @opened.has(sector_of(step.target))
+  expect @printed.allows(@station, step.action, step.target)
+  expect (step.fields + step.kept).all(field => @printed.slot(field).block == step.target)
+  if step.action == "read" {
+    // What's written may depend on anything that's read.
+    expect @card.all((_, value) => value == :original)
+    for field in step.fields { expect @learned.add(field) }
+    for field in step.kept { expect @kept.add(field) }
+    return
+  }
+
+  for field, slot in @printed.slots {
+    if slot.block != step.target { continue }
+    @card[field] = if step.fields.has(field) {
+      :updated
+    } else if @kept.swap_remove(field) {
+      :original
+    } else {
+      :wiped
+    }
+  }
+}
+
 test "a printed list does its transaction, and splits no group wherever it stops" (seed: u64) {
   (meant, printed) = print_sample(seed) else return
-  blocks = meant.fields.map(field => printed.slot(field.name).block)
+  names = meant.fields.map(field => field.name)
   for transaction in meant.transactions {
-    var opened = Set<Text>(), fetched = Set<Text>(), changed = Set<FieldId>()
+    card = Map.of(names, name => (copy name, Value.original))
+    var visit = Visit { printed, station: meant.stations[transaction.station], card }
     for step in printed.listings[transaction.name].steps {
-      if step.action == "open" {
-        opened.add(step.target)
-        continue
-      }
-
-      expect opened.has(step.target.cut('.').0)
-      expect printed.allows(meant.stations[transaction.station], step.action, step.target)
-      if step.action == "read" {
-        fetched.add(step.target)
-        continue
-      }
-
-      for id, block in blocks {
-        if block != step.target { continue }
-        if transaction.writes.has(id) { changed.add(id) } else { expect fetched.has(block) }
-      }
+      visit.follow(step)
 
       // The tap may end here.
+      expect not visit.card.values().has(:wiped)
+      done = transaction.writes.filter(id => visit.card[names[id]] == :updated)
       for group in meant.groups {
         due = group.filter(id => transaction.writes.has(id))
-        expect due.all(id => changed.has(id)) or not due.any(id => changed.has(id))
+        expect due.all(id => done.has(id)) or not due.any(id => done.has(id))
+      }
+
+      if transaction.writes.last() is some(mark) and done.has(mark) {
+        expect done == transaction.writes
       }
     }
 
-    expect transaction.reads.all(id => fetched.has(blocks[id]))
-    expect changed == Set.of(transaction.writes)
+    expect visit.learned == Set.of(transaction.reads.map(id => names[id]))
+    expect visit.kept.is_empty()  // All that it was told to keep has been written back.
+    for id, name in names {
+      expect visit.card[name] == if transaction.writes.has(id) { Value.updated } else { :original }
+    }
   }
+}
+
+test "each list is under its station, and the printed times and totals are the model's" (
+  seed: u64,
+) {
+  (meant, printed) = print_sample(seed) else return
+  expect printed.stations == meant.stations and printed.listings.size == meant.transactions.size
+  for transaction in meant.transactions {
+    listing = printed.listings[transaction.name]
+    expect listing.station == meant.stations[transaction.station]
+      and listing.taps == transaction.taps
+    counts =
+      ["open", "read", "write"].map(action => listing.steps.count(step => step.action == action))
+    expect listing.ms == 6 * counts[0] + 3 * counts[1] + 8 * counts[2]
+    expect listing.warned_writes == if counts[2] > 1 { Int(counts[2]) } else { none }
+  }
+
+  (ms, sectors, blocks) = model.cost(meant, meant.fields.map(field => {
+    (sector, block) = printed.slot(field.name).block.cut('.')
+    number(sector) * meant.card.blocks_per_sector + number(block else "")
+  }))
+
+  taps = meant.transactions.sum(transaction => Int(transaction.taps))
+  expect printed.totals == [blocks, sectors, Int(meant.card.sectors), taps, ms]
+  expect printed.listings.values().sum(listing => listing.taps * listing.ms) == ms
 }
