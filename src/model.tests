@@ -38,6 +38,52 @@ fn is_legal(design: Design, blocks: [Int]) -> Bool {
   true
 }
 
+// Returns the design that's left if only these fields go on the card.
+pub fn keep_only(design: Design, kept: [FieldId]) -> Design {
+  Design {
+    ..design,
+    fields: kept.map(id => design.fields[id]),
+    groups: design.groups.map(group => group.filter_map(id => kept.find(id))),
+    transactions: design.transactions.map(transaction => Transaction {
+      ..transaction,
+      reads: transaction.reads.filter_map(id => kept.find(id)),
+      writes: transaction.writes.filter_map(id => kept.find(id)),
+    }),
+  }
+}
+
+pub fn has_layout(design: Design) -> Bool {
+  var found = false
+  each_legal(design, _ => { found = true })
+  found
+}
+
+// Returns the most bits that can go on the card, with each group on it whole or not at all.
+pub fn most_bits(design: Design) -> Int {
+  ids = List.filled_by(design.fields.size, id => FieldId(id))
+  var most = 0
+  for choice in 0..1 << ids.size {
+    kept = ids.filter(id => (choice >> id) % 2 == 1)
+    bits = kept.sum(id => design.fields[id].bits)
+    is_whole = design.groups.all(group => group.all(id => kept.has(id) == kept.has(group[0])))
+    if bits > most and is_whole and has_layout(keep_only(design, kept)) { most = bits }
+  }
+
+  most
+}
+
+// Returns the fields that `together` lines tie to this one, including itself, in order.
+pub fn tied_to(design: Design, id: FieldId) -> List<FieldId> {
+  var tied = Set.of([id])
+  for _ in design.groups {
+    for group in design.groups {
+      if group.any(member => tied.has(member)) { tied.extend(group) }
+    }
+  }
+
+  tied.keys().sorted()
+}
+
 // Returns the time that all the taps take, and how many sectors and blocks are used.
 pub fn cost(design: Design, blocks: [Int]) -> (Int, Int, Int) {
   sectors = blocks.map(block => block / design.card.blocks_per_sector)
