@@ -16,3 +16,17 @@ test "the first packing keeps like permissions together when mixing them would s
     """)
   expect first_packing(tricky, bundle_fields(tricky)).left_out().is_empty()
 }
+
+// On a small design the searches all end alike, so this needs a larger one.
+test "of the searches that run side by side, the one that leaves out the fewest bits wins" {
+  var rng = random.new(each(0..3))
+  fields = List.filled_by(40, id => "field f{id} {rng.between(100, 500)} bits\n").join("")
+  crowded = parse("card 2 sectors 4 blocks 100 bytes\n{fields}")
+  movable = bundle_fields(crowded)
+  start = first_packing(crowded, movable)
+  left_out = List.filled_by(attempts, attempt => {
+    fit(start, random.stream(1, attempt), move_budget(movable, 1)).left_out_bits()
+  })
+
+  expect pack(crowded, movable, 1).left_out_bits() == left_out.min()
+}
