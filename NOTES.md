@@ -20,9 +20,11 @@ SPEC.md is a brief, so these were decided here. The owner may want them otherwis
 2. Fields that must change together are in one block, so a tap that ends early changes all of them
    or none.
 3. Every field has bits of its own, inside one block that the card really has.
-4. Every station can do its transactions, and its list has every block that they need.
+4. Every station can do its transactions, and its list has every block that they need, and no step
+   that they don't.
 5. Writing one field never wipes out another in the same block.
-6. If no layout is found, I'm told which fields couldn't be placed, and I get no map.
+6. If no layout is found, I'm told which fields couldn't be placed, and I get no map. The fields
+   that aren't named do fit, a `together` group is named whole, and each reason is true.
 
 ## Other rules
 - `together` lines that have a field in common put all of their fields in one block.

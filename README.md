@@ -78,7 +78,22 @@ full. `--effort 100` searches ten times as long as the default. A card with 200 
 or two. The same design and effort always give the same map, but a changed design may move any field,
 so keep the map of cards that you've issued.
 
+On generated cards that are 94% full, and whose best layout is known, the total time came to:
+
+| Sectors | Fields, about | Effort | Over the best |
+|-:|-:|-:|-:|
+| 8 or 16 | 120 or 240 | 10, the default | 0% |
+| 40 | 600 | 10 | up to 4% |
+| 100 | 1,500 | 10 | 5 to 6% |
+| 256 | 3,800 | 10 | 62 to 64% |
+| 256 | 3,800 | 100 | 3% |
+
+So raise the effort for a card with thousands of fields.
+
 ## What's proved
+The proofs begin at the design that the parser returns, and end before the text is formatted. They
+don't rule out a panic.
+
 **These rules are checked on every run,** before a map is printed. It's proved that no layout reaches
 the printer unless it meets them, and the program would stop with a panic if the search proposed one.
 - No station can read or write a field that it was denied.
@@ -86,12 +101,38 @@ the printer unless it meets them, and the program would stop with a panic if the
 - Every field is inside one block that the card has, and no two overlap.
 - Each station is granted the access that its transactions need.
 
+**These are checked whenever no layout is found,** in the same way, before any field is named. The
+check looks at the fullest card that the search found, which isn't printed.
+- At least one field is named, and none twice.
+- The fields that aren't named are all on that card. No block holds more bits than it has, no
+  `together` line is split, and no station needs a sector that would give it denied access.
+- Fields that must change together are named on one line, with no field that isn't tied to them.
+- Each size and reason is true. "No sector is free" and "no block has room" are true of that card,
+  and a layout may still exist. If fields are called too wide for a block, or have to change together
+  with permissions that clash, it's proved that the design has no layout.
+
+It's also proved that the command then prints no map, writes to standard error and exits with 1.
+
 **These are proved of the lists,** for any layout:
 - A transaction reads and writes the blocks of the fields that it names, and writes no other.
-- If a block that's written holds a field that the transaction doesn't write, it's read too.
-- Every sector that a transaction uses is opened.
+- If a block that's written holds a field that the transaction doesn't write, it's read too. No
+  other block is read.
+- Every sector that a transaction uses is opened, and no other.
+- No sector is opened twice, and no block is read twice or written twice.
+- Blocks are written in the order of the last field that's named in each. So the field that's named
+  last is changed by the last write, and by no earlier one.
 
-**The rest is only tested:** reading the design, the printed text (which the tests follow on a
-simulated card), the order of the writes, naming the fields that weren't placed, and that a layout is
-found and is quick. On designs of up to six fields, the tests compare the search with trying every
-layout.
+For a layout that passed its check, it's also proved that the card allows each step, and that no
+station is told to open a sector with a field that it may not read, or to write a block with one that
+it may not write.
+
+**The rest is only tested:**
+- **Reading the design.** Generated designs are written out as text in varied ways. They have to
+  read back as they were meant, and the printed map has to keep their permissions and groups.
+- **The printed text.** A simulated station does just what each step's field names and `(to keep ...)`
+  note say, and the card is checked after each step. The `not granted` lines, the times, the totals
+  and the lines that name unplaced fields are compared with the design.
+- **That a sector grants no more than its transactions need.**
+- **That a layout is found and is quick, and that few bits are left out if it isn't.** On designs of
+  up to six fields, the tests compare the search with trying every layout. On cards of up to 256
+  sectors, test/large.sh and test/short_taps.sh compare it with a layout that's known.

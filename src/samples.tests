@@ -8,7 +8,7 @@ import ./design { Access, Card, Design, Field, FieldId, StationId, Transaction }
 const names =
   "a A ab a-b a_b 7 07 - at taps card field station together bits block sector reads Write"
 
-// Returns a design of up to 14 fields, which has a layout about half of the time.
+// Returns a design of up to 14 fields, which has a layout about a third of the time.
 pub fn varied_design(seed: u64) -> Design {
   var rng = random.new(seed)
   card = Card {
