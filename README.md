@@ -115,8 +115,8 @@ It's also proved that the command then prints no map, writes to standard error a
 
 **These are proved of the lists,** for any layout:
 - A transaction reads and writes the blocks of the fields that it names, and writes no other.
-- If a block that's written holds a field that the transaction doesn't write, it's read too. No
-  other block is read.
+- If a block that's written holds a field that the transaction doesn't write, it's read too. A
+  block is read only for that, or for a field that the transaction reads.
 - Every sector that a transaction uses is opened, and no other.
 - No sector is opened twice, and no block is read twice or written twice.
 - Blocks are written in the order of the last field that's named in each. So the field that's named
