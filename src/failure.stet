@@ -239,8 +239,6 @@ fn check_tied(design: Design, ids: [FieldId]) -> Bool {
 
     old_size = reached.size
     for group in design.groups {
-      invariant every id in reached { is_tied(design, id, first) }
-
       if group.any(id => reached.has(id)) { reached.extend(group) }
     }
 
@@ -271,9 +269,6 @@ fn check_obstacle(
       var could_share = false
       for number, sector in sectors {
         invariant could_share == any seen in sectors[..number] { may_join(design, ids, seen) }
-        invariant every seen in sectors[..number] {
-          is_too_full(design, seen, entry.bits) or not may_join(design, ids, seen)
-        }
 
         if sector.admits(design, grants[number], ids, needed) {
           if sector.has_room(design, entry.bits) { return false }

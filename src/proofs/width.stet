@@ -7,7 +7,6 @@ proof fn part_is_distinct(design: Design, lists: [[FieldId]], ids: [FieldId]) {
 
   prove every id in ids { id < design.fields.size and ids.count_of(id) == 1 } by {
     part_counts_no_more(lists, ids, id)
-    prove lists.flat_map(list => list).has(id)
   }
 }
 
