@@ -73,6 +73,15 @@ fn mistake_in(line: Str) -> Text {
   "no mistake"
 }
 
+test "a comment doesn't swallow the line after a lone CR" {
+  message = "expected a line that ends with LF or CR LF, but found the line break U+000D"
+  expect mistake_in("# The totals:\rtogether member sacks") == message
+  expect parse("card 1 sector 1 block 1 byte  # small\rfield a 1 bit\r") fails Mistake {
+    line_number: 1,
+    message,
+  }
+}
+
 test "the card comes first, and only once" {
   expect parse("") fails Mistake { line_number: 1, message: "expected a card line" }
   expect parse("\nstation a") fails Mistake {
