@@ -44,6 +44,21 @@ test "a generated design reads back as it was meant, however it's written" (seed
   expect parse(samples.text_of(meant, seed)) == meant
 }
 
+// Unicode says that each of these ends a line, so some editor will show it that way.
+test "whatever ends its lines, a design is read as it looks, or else refused" (seed: u64) {
+  ending = each("\r", "\u{b}", "\u{c}", "\u{85}", "\u{2028}", "\u{2029}")
+  meant = samples.varied_design(seed)
+  lines = samples.text_of(meant, seed).lines().map(line => copy line)
+  var texts: List<Text> = [lines.join(ending)]
+  for at in 1..lines.size {
+    texts.push(lines[..at].join("\n") + ending + lines[at..].join("\n"))
+  }
+
+  for text in texts {
+    if mistake_of(text) is none { expect parse(text) == meant }
+  }
+}
+
 test "a transaction is refused exactly when its station is denied the field" (seed: u64, pick: u8) {
   meant = samples.varied_design(seed)
   text = samples.text_of(meant, seed)
