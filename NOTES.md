@@ -30,6 +30,8 @@ SPEC.md is a brief, so these were decided here. The owner may want them otherwis
 - `together` lines that have a field in common put all of their fields in one block.
 - A transaction may write only some of a `together` line's fields.
 - A transaction that uses a field that its station is denied is a mistake in the input (exit 2).
+- A line ends with LF or CR LF. Any other line break inside a line, such as a lone CR, is a mistake
+  in the input, even in a comment.
 - Names are made of ASCII letters, digits, `_` and `-`, and can't be `read` or `write`. Case matters.
 - A number is at most 4,294,967,295, and only `taps` may be 0. `--effort` is from 1 to 65,535.
 - In a block, fields of whole bytes come first, so that each starts on a byte. Bits count from 0.

@@ -12,8 +12,9 @@ pub fn parse(text: Str) -> Design {
   var parser: Parser? = none
   for index, line in text.trim_prefix("\u{feff}").lines() {
     var words = Words { items: line.cut('#').0.words().list() }
-    if words.is_done() { continue }
     {
+      check_is_one_line(line)
+      if words.is_done() { continue }
       if edit parser is some(started) {
         started.add_statement(edit words)
       } else {
@@ -28,6 +29,17 @@ pub fn parse(text: Str) -> Design {
 
   finished = parser else fail Mistake { line_number: 1, message: "expected a card line" }
   finished.design
+}
+
+// Some editors show these characters as the end of a line and others don't. So there's no telling
+// whether what follows one is a statement, or the rest of a comment.
+fn check_is_one_line(line: Str) {
+  for char in line.trim().chars {
+    if char is '\r' | '\u{b}' | '\u{c}' | '\u{85}' | '\u{2028}' | '\u{2029}' {
+      found = "the line break U+{Int(char).hex(4).upper_ascii()}"
+      fail Problem { message: "expected a line that ends with LF or CR LF, but found {found}" }
+    }
+  }
 }
 
 // card 16 sectors 3 blocks 16 bytes
