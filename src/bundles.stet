@@ -38,6 +38,8 @@ pub fn Terms.can_share(self, other: Terms) -> Bool {
 // Returns a key that's the same for terms that deny the same rights.
 pub fn Terms.denials(self) -> List<u64> { copy @denied.key() }
 
+pub fn Terms.needed_count(self) -> Size { @needed.count() }
+
 // Returns the least access that meets the terms.
 pub fn Terms.grant(self) -> Access {
   var access = Access {}

@@ -19,8 +19,14 @@ const attempts = 4
 
 // Any bundle that's left out has no spot in the packing that's returned.
 pub fn pack(design: Design, bundles: [Bundle], effort: Effort) -> Packing {
-  start = first_packing(design, bundles)
-  budget = move_budget(bundles, effort)
+  packed = search_from(first_packing(design, bundles), effort)
+  if packed.left_out().is_empty() { return packed }
+  retried = search_from(neediest_first(design, bundles), effort)
+  if retried.left_out_bits() < packed.left_out_bits() { retried } else { packed }
+}
+
+fn search_from(take start: Packing, effort: Effort) -> Packing {
+  budget = move_budget(start.bundles, effort)
   results = parallel.filled_by(attempts, attempt => {
     fitted = fit(start, random.stream(1, attempt), budget)
     if not fitted.left_out().is_empty() { return fitted }
@@ -51,6 +57,18 @@ fn first_packing(design: Design, bundles: [Bundle]) -> Packing {
 
   fill_gaps(edit grouped)
   if grouped.left_out_bits() < mixed.left_out_bits() { grouped } else { mixed }
+}
+
+// Bundles that need few rights can share with almost anything. If they go first they fill sectors
+// that nothing else can join, and small steps seldom empty a large sector again. Here they go last.
+fn neediest_first(design: Design, bundles: [Bundle]) -> Packing {
+  var packed = Packing(design.card, bundles, design.transactions.size)
+  ids = packed.left_out().sorted_by(id => -bundles[id].terms.needed_count())
+  for _, alike in ids.group_by(id => bundles[id].terms.needed_count()) {
+    add_largest_first(edit packed, alike, first_sector: 0)
+  }
+
+  packed
 }
 
 fn fill_gaps(edit packed: Packing) {

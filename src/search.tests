@@ -17,6 +17,23 @@ test "the first packing keeps like permissions together when mixing them would s
   expect first_packing(tricky, bundle_fields(tricky)).left_out().is_empty()
 }
 
+test "the packing for a second try gives sectors to the fields that need rights, before the rest" {
+  // The spare fields are the widest, and could share a sector that neither station could then use.
+  tricky = parse("""
+    card 2 sectors 1 block 4 bytes
+    station a
+    station b
+    field a_spare 2 bytes read b write a
+    field a_used 1 byte write a
+    field b_spare 2 bytes read a write b
+    field b_used 1 byte write b
+    transaction ta at a taps 1 write a_used
+    transaction tb at b taps 1 write b_used
+    """)
+  expect not first_packing(tricky, bundle_fields(tricky)).left_out().is_empty()
+  expect neediest_first(tricky, bundle_fields(tricky)).left_out().is_empty()
+}
+
 // On a small design the searches all end alike, so this needs a larger one.
 test "of the searches that run side by side, the one that leaves out the fewest bits wins" {
   var rng = random.new(each(0..3))
