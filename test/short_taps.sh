@@ -57,7 +57,5 @@ expect_within 8 10 0 3
 expect_within 16 10 0 3
 expect_within 40 10 3 2
 expect_within 100 10 8 1
-
-# The default effort holds the running time level, which leaves few moves for each of 3,800 fields.
-expect_within 256 10 70 1
+expect_within 256 10 10 1
 expect_within 256 100 5 1
