@@ -40,15 +40,37 @@ design() {
     }'
 }
 
+# Repeats a design's stations and transactions at each of $1 depots. The best layout stays the same.
+at_depots() {
+  awk -v depots="$1" '
+    $1 == "#" { print "#", $2 * depots; next }
+    $1 == "card" || NF == 0 { print; next }
+    $1 == "field" {
+      readers = writers = ""
+      for (d = 0; d < depots; d++) { readers = readers " " $6 "_" d; writers = writers " " $8 "_" d }
+      print $1, $2, $3, $4, "read" readers, "write" writers
+      next
+    }
+    {
+      name = $2; station = $4
+      for (d = 0; d < depots; d++) {
+        $2 = name "_" d
+        if ($1 == "transaction") $4 = station "_" d
+        print
+      }
+    }'
+}
+
 # Expects $4 cards of $1 sectors, at effort $2, to take at most $3 percent over their best times.
+# They're used at $5 depots, or else at one.
 expect_within() {
   for seed in $(seq "$4"); do
-    design "$1" "$seed" > planted.card
+    design "$1" "$seed" | at_depots "${5:-1}" > planted.card
     "$PROGRAM" --effort "$2" planted.card > map
     best=$(sed -n '$s/# //p' planted.card)
     total=$(sed -n '$s/.*: \(.*\) ms\./\1/p' map | tr -d ,)
     if [ "$best" -le "$total" ] && [ "$total" -le "$((best + best * $3 / 100))" ]; then continue; fi
-    echo "$1 sectors, effort $2, seed $seed: $total ms isn't within $3% of the best, $best ms"
+    echo "expect_within $*, seed $seed: $total ms isn't within $3% of the best, $best ms"
     exit 1
   done
 }
@@ -57,5 +79,10 @@ expect_within 8 10 0 3
 expect_within 16 10 0 3
 expect_within 40 10 3 2
 expect_within 100 10 8 1
-expect_within 256 10 10 1
 expect_within 256 100 5 1
+
+# The default effort has to do, whether a design has many fields or many stations.
+expect_within 160 10 10 1
+expect_within 256 10 10 1
+expect_within 16 10 10 2 200
+expect_within 40 10 10 2 50
