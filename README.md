@@ -73,22 +73,23 @@ If no layout is found, there's no map, and standard error names the fields that 
 
 ## The search
 It looks for the least total time over all taps, and then for the fewest sectors and blocks. It's a
-local search, so it may miss the best layout, or miss a layout altogether on a card that's almost
-full. `--effort 100` searches ten times as long as the default. A card with 200 fields takes a second
-or two. The same design and effort always give the same map, but a changed design may move any field,
-so keep the map of cards that you've issued.
+local search, so it may miss the best layout, or miss a layout altogether, most likely on a card
+that's almost full. `--effort 100` searches ten times as long as the default. A card with 200 fields
+takes a second or two, and thousands of fields or transactions can take 5 to 20 seconds. The same
+design and effort always give the same map, but a changed design or a new version of this command may
+move any field, so keep the map of cards that you've issued.
 
 On generated cards that are 94% full, and whose best layout is known, the total time came to:
 
 | Sectors | Fields, about | Effort | Over the best |
 |-:|-:|-:|-:|
-| 8 or 16 | 120 or 240 | 10, the default | 0% |
-| 40 | 600 | 10 | up to 4% |
-| 100 | 1,500 | 10 | 5 to 6% |
-| 256 | 3,800 | 10 | 62 to 64% |
-| 256 | 3,800 | 100 | 3% |
+| 8, 16 or 40 | 120, 240 or 600 | 10, the default | 0% |
+| 100 | 1,500 | 10 | 1% |
+| 256 | 3,800 | 10 | 6 to 7% |
+| 256 | 3,800 | 30 | 2% |
+| 1,000 | 15,000 | 10 | 210% |
 
-So raise the effort for a card with thousands of fields.
+So raise the effort for a design with thousands of fields or transactions.
 
 ## What's proved
 The proofs begin at the design that the parser returns, and end before the text is formatted. They
@@ -135,4 +136,4 @@ it may not write.
 - **That a sector grants no more than its transactions need.**
 - **That a layout is found and is quick, and that few bits are left out if it isn't.** On designs of
   up to six fields, the tests compare the search with trying every layout. On cards of up to 256
-  sectors, test/large.sh and test/short_taps.sh compare it with a layout that's known.
+  sectors, the scripts in test/ compare it with a layout that's known.

@@ -37,7 +37,7 @@ pub type Packing {
   pub readonly homes: List<Address?>,
   pub readonly total_ms: Int = 0,
   pub readonly sectors_used: Int = 0,
-  blocks_used: Int = 0,
+  pub readonly blocks_used: Int = 0,
 }
 
 // Each bundle has to fit in an empty card.

@@ -26,22 +26,34 @@ pub fn pack(design: Design, bundles: [Bundle], effort: Effort) -> Packing {
 }
 
 fn search_from(take start: Packing, effort: Effort) -> Packing {
-  budget = move_budget(start.bundles, effort)
   results = parallel.filled_by(attempts, attempt => {
-    fitted = fit(start, random.stream(1, attempt), budget)
+    fitted = fit(start, random.stream(1, attempt), move_budget(start, :tight_fit, effort))
     if not fitted.left_out().is_empty() { return fitted }
-    shorten(fitted, random.stream(2, attempt), budget)
+    shorten(fitted, random.stream(2, attempt), move_budget(fitted, :short_taps, effort))
   })
 
   results.min_by(packed => (packed.left_out_bits(), packed.cost())) else panic("there's an attempt")
 }
 
-// Returns how many times a search may move a bundle. More bundles need more moves, but bundles
-// and their uses make each move slower, so the second limit holds the time about level.
-fn move_budget(bundles: [Bundle], effort: Effort) -> Int {
-  if bundles.is_empty() { return 0 }
-  move_cost = bundles.sum(bundle => 1 + bundle.uses.size)
-  Int(effort) * min(1000 * bundles.size, 300_000_000 / move_cost)
+// Returns how many times a search may move a bundle. More bundles need more moves, but a larger
+// design makes each move slower, so the second limit holds the time about level.
+fn move_budget(start: Packing, aim: Aim, effort: Effort) -> Int {
+  if start.bundles.is_empty() { return 0 }
+  Int(effort) * min(1000 * start.bundles.size, 300_000_000 / move_cost(start, aim))
+}
+
+// Estimates the work of one move, in looks at a block. The weights come from timing it.
+fn move_cost(packed: Packing, aim: Aim) -> Int {
+  // Some steps lift a transaction's bundles, so one that most transactions use is moved far more
+  // often than the average would suggest.
+  counts = packed.bundles.map(bundle => 1 + bundle.uses.size)
+  uses = max(counts.sum() / counts.size, counts.sum(count => count * count) / counts.sum() / 8)
+  choosing_a_spot = packed.blocks_used * if aim is :short_taps { uses } else { 1 }
+  recounting = 64 + 8 * uses
+
+  // The terms of the sector that it leaves are added up again, but only once for a whole step.
+  redoing_terms = packed.bundles.size / packed.sectors_used / 8
+  choosing_a_spot + recounting + redoing_terms
 }
 
 // Packs the card in two quick ways, and returns the fuller. Mixing any bundles that can share saves

@@ -42,7 +42,7 @@ test "of the searches that run side by side, the one that leaves out the fewest 
   movable = bundle_fields(crowded)
   start = first_packing(crowded, movable)
   left_out = List.filled_by(attempts, attempt => {
-    fit(start, random.stream(1, attempt), move_budget(movable, 1)).left_out_bits()
+    fit(start, random.stream(1, attempt), move_budget(start, :tight_fit, 1)).left_out_bits()
   })
 
   expect pack(crowded, movable, 1).left_out_bits() == left_out.min()

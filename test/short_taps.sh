@@ -77,9 +77,9 @@ expect_within() {
 
 expect_within 8 10 0 3
 expect_within 16 10 0 3
-expect_within 40 10 3 2
-expect_within 100 10 8 1
-expect_within 256 100 5 1
+expect_within 40 10 1 2
+expect_within 100 10 3 1
+expect_within 256 30 5 1
 
 # The default effort has to do, whether a design has many fields or many stations.
 expect_within 160 10 10 1
