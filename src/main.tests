@@ -16,7 +16,7 @@ test "input that can't be read or has a mistake exits with 2" with scenarios {
 }
 
 test "an effort that's out of range is refused with the range that's accepted" with scenarios {
-  stderr = "cardmap: --effort must be from 1 to 65535 (see --help)\n"
+  stderr = "cardmap: --effort must be 1 to 65535 (see --help)\n"
   with_tool(() => {
     expect run_command("--effort {each(-1, 0, 65536)}") == CommandResult { exit_code: 2, stderr }
   })

@@ -10,7 +10,7 @@ import ./packing { Packing }
 import ./shuffle { Aim, Shuffle }
 
 // The time that the search may take is proportional to this.
-pub type Effort = u16 where it >= 1
+pub type Effort = Int where 1 <= it <= 65_535
 
 pub const default_effort = 10
 
@@ -39,7 +39,7 @@ fn search_from(take start: Packing, effort: Effort) -> Packing {
 // design makes each move slower, so the second limit holds the time about level.
 fn move_budget(start: Packing, aim: Aim, effort: Effort) -> Int {
   if start.bundles.is_empty() { return 0 }
-  Int(effort) * min(1000 * start.bundles.size, 300_000_000 / move_cost(start, aim))
+  effort * min(1000 * start.bundles.size, 300_000_000 / move_cost(start, aim))
 }
 
 // Estimates the work of one move, in looks at a block. The weights come from timing it.
