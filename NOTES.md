@@ -14,6 +14,20 @@ SPEC.md is a brief, so these were decided here. The owner may want them otherwis
   field that's wider than a block is reported as one that couldn't be placed.
 - **What does a tap cost?** The card is invented, and so are its times: 6 ms to open a sector, 3 ms
   to read a block and 8 ms to write one. A sector stays open for the rest of the tap.
+- **Should "no sector is free" warn that a layout may still exist?** It doesn't here, though it and
+  "no block has room" are only true of the fullest card that was found. Of 8 test cards that could be
+  filled to the last bit, all got such a message, and `--effort 100` then laid out 5. The message
+  could suggest that.
+- **Which fields should be named when not all of them fit?** Those with the fewest bits, whatever the
+  taps need. So a 4-byte member number that every tap reads can be named, and a 16-byte spare field
+  kept. The alternative is to name unused and rarely used fields first.
+- **May a transaction write only some of a `together` line's fields?** Yes, without a warning. So a
+  transaction that writes `sacks` and forgets `grams` is accepted. It could be refused instead.
+- **Must a changed design keep the map of cards that were issued?** Not here. Adding one field can
+  renumber the sectors, and there's no way to pin a field to its place.
+- **How long may the search take?** At the default effort it's held to seconds. So the taps are 7%
+  over the best on a test card of 256 sectors, and three times the best on one of 1,000, with no
+  warning. It could run for minutes on such a card instead.
 
 ## Rules that must always hold
 1. No station can read or change a field that it was denied, whatever shares its sector.
@@ -28,7 +42,6 @@ SPEC.md is a brief, so these were decided here. The owner may want them otherwis
 
 ## Other rules
 - `together` lines that have a field in common put all of their fields in one block.
-- A transaction may write only some of a `together` line's fields.
 - A transaction that uses a field that its station is denied is a mistake in the input (exit 2).
 - A line ends with LF or CR LF. Any other line break inside a line, such as a lone CR, is a mistake
   in the input, even in a comment.
@@ -37,5 +50,4 @@ SPEC.md is a brief, so these were decided here. The owner may want them otherwis
 - In a block, fields of whole bytes come first, so that each starts on a byte. Bits count from 0.
 - Blocks are written in the order that the transaction names their fields. A block with several of
   them goes where its last is named, so the field that's named last is never written early.
-- When not everything fits, the search leaves out as few bits as it can, whatever the taps need.
 - Sectors that aren't on the map are unused, and grant nothing.
