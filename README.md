@@ -136,4 +136,4 @@ it may not write.
 - **That a sector grants no more than its transactions need.**
 - **That a layout is found and is quick, and that few bits are left out if it isn't.** On designs of
   up to six fields, the tests compare the search with trying every layout. On cards of up to 256
-  sectors, the scripts in test/ compare it with a layout that's known.
+  sectors, the scripts in test/ and slow/ compare it with a layout that's known.

@@ -51,8 +51,8 @@ expect_layout() {
 
 expect_layout 10 16 15 64 8 1
 
-# The least effort makes these quick, and no easier.
-for seed in 1 2 3; do
+# The least effort makes these quick, and no easier. slow/search.sh runs more seeds.
+for seed in ${SEEDS:-1}; do
   for card in '4 15' '16 3' '16 15' '40 3'; do
     for fields in '32 4' '64 8' '100 8' '100 48'; do expect_layout 1 $card $fields "$seed"; done
   done

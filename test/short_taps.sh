@@ -79,10 +79,14 @@ expect_within 8 10 0 3
 expect_within 16 10 0 3
 expect_within 40 10 1 2
 expect_within 100 10 3 1
-expect_within 256 30 5 1
 
 # The default effort has to do, whether a design has many fields or many stations.
-expect_within 160 10 10 1
 expect_within 256 10 10 1
 expect_within 16 10 10 2 200
 expect_within 40 10 10 2 50
+
+# slow/search.sh runs these too.
+if [ -n "${SLOW:-}" ]; then
+  expect_within 160 10 10 1
+  expect_within 256 30 5 1
+fi
