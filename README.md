@@ -70,6 +70,10 @@ If no layout is found, there's no map, and standard error names the fields that 
 
     cardmap: no layout was found. Couldn't place 1 field:
       member: no sector is free, and sharing one would give a station denied access
+    A layout may still exist. A higher --effort searches longer.
+
+The last line is `No layout exists for this design.` instead if a field or a group is too wide for a
+block, a group's permissions clash, or the fields have more bits than the card.
 
 ## The search
 It looks for the least total time over all taps, and then for the fewest sectors and blocks. It's a

@@ -11,6 +11,9 @@ pub data Card { sectors: Count, blocks_per_sector: Count, block_bytes: Count }
 
 pub fn Card.block_bits(self) -> Int { 8 * @block_bytes }
 
+// The largest card has more bits than an Int can count.
+pub fn Card.bits(self) -> i128 { i128(@sectors) * @blocks_per_sector * @block_bits() }
+
 // Who may read and who may write. Every other station is denied.
 pub data Access { readers: Set<StationId> = Set(), writers: Set<StationId> = Set() }
 

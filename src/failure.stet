@@ -168,6 +168,12 @@ pub proof fn no_false_alarm(design: Design, failure: NoLayout, entry: Unplaced, 
   block_holds_its_fields(design, layout, entry.fields, 8 * design.card.block_bytes)
 }
 
+// Returns true if the design is known to have no layout, so that a longer search would be no use.
+pub fn NoLayout.is_final(self, design: Design) -> Bool {
+  @unplaced.any(entry => entry.obstacle is :wider_than_block | :clash(_))
+    or design.fields.sum(field => field.bits) > design.card.bits()
+}
+
 pub fn NoLayout.passes_check(self, design: Design) -> Bool {
   claim if result { is_truthful(design, self) }
 

@@ -99,9 +99,119 @@ test "with no layout, it names each field that's left out and prints no map" wit
       sacks grade: must change together, but scale has to write sacks and may not write grade
       crop tare: no block with the right access has room left for 4 bits that must change together
       moisture: no sector is free, and sharing one would give a station denied access
+    No layout exists for this design.
 
     """
   with_tool(() => {
     expect run_command("", input: input) == CommandResult { exit_code: 1, stderr: expected }
+  })
+}
+
+const no_layout_exists = "No layout exists for this design."
+const may_still_exist = "A layout may still exist. A higher --effort searches longer."
+
+// Returns how the command ends if it has just this one line of fields to name.
+fn failure_with(entry: Str, verdict: Str) -> CommandResult {
+  count = entry.cut(':').0.words().count()
+  heading = "cardmap: no layout was found. Couldn't place {count.with_noun("field")}:"
+  CommandResult { exit_code: 1, stderr: "{heading}\n  {entry}\n{verdict}\n" }
+}
+
+fn expect_failure(input: Str, entry: Str, verdict: Str) {
+  with_tool(() => {
+    expect run_command("", input: input) == failure_with(entry, verdict)
+  })
+}
+
+test "fields with just the card's bits may have a layout, and with one more don't" with scenarios {
+  (b_bits, smallest, verdict) = each((5, "a b", may_still_exist), (6, "a", no_layout_exists))
+  input = """
+    card 1 sector 2 blocks 1 byte
+    station scale
+    field a 5 bits read scale
+    field b {b_bits} bits read scale
+    field c 6 bits read scale
+    transaction look at scale taps 1 read a b c
+    """
+  reason = "no block with the right access has room left for 5 bits"
+  answers = smallest.words().map(name => failure_with("{name}: {reason}", verdict))
+  with_tool(() => { expect answers.has(run_command("", input: input)) })
+}
+
+test "a field that's too wide is final, though the card has bits to spare" with scenarios {
+  input = """
+    card 1 sector 4 blocks 4 bytes
+    station office
+    station scale
+    field name 5 bytes write office
+    field member 2 bytes write office
+    field grams 2 bytes write scale
+    transaction enroll at office taps 1 write name member
+    transaction weigh at scale taps 40 write grams
+    """
+  with_tool(() => {
+    ran = run_command("", input: input)
+    expect ran.exit_code == 1 and ran.stdout == ""
+    expect ran.stderr.lines().last() == no_layout_exists
+  })
+}
+
+test "a clash or a wide group is final, even on the largest card" with scenarios {
+  (size, reason) = each(
+    ("1 bit", "must change together, but scale has to write a and may not write b"),
+    (
+      "4294967295 bytes",
+      "34,359,738,361 bits that must change together can't fit in a block of 34,359,738,360",
+    ),
+  )
+  input = """
+    card 4294967295 sectors 4294967295 blocks 4294967295 bytes
+    station scale
+    field a 1 bit write scale
+    field b {size} read scale
+    together a b
+    transaction weigh at scale taps 1 write a
+    """
+  expect_failure(input, "a b: {reason}", no_layout_exists)
+}
+
+test "a card may have more bits than an Int can count, and too few sectors" with scenarios {
+  input = """
+    card 1 sector 4294967295 blocks 4294967295 bytes
+    station scale
+    field grams 2 bytes write scale
+    field spare 1 byte
+    transaction weigh at scale taps 1 write grams
+    """
+  entry = "spare: no sector is free, and sharing one would give a station denied access"
+  expect_failure(input, entry, may_still_exist)
+}
+
+test "a transaction may write only some of a together line's fields" with scenarios {
+  input = """
+    card 1 sector 1 block 16 bytes
+    station scale
+    field sacks 2 bytes write scale
+    field grams 4 bytes write scale
+    together sacks grams
+    transaction recount at scale taps 2 write sacks
+    """
+  stdout = """
+    Card map
+      sector 0  read: scale  write: scale
+        block 0.0  bits 0-15   sacks
+                   bits 16-47  grams
+
+    Station scale
+      recount: 2 taps of 17 ms
+        open   sector 0
+        read   block 0.0  (to keep grams)
+        write  block 0.0  sacks
+
+    Uses 1 block in 1 of 1 sector. Total time for 2 taps: 34 ms.
+
+    """
+  with_tool(() => {
+    expect run_command("", input: input) == CommandResult { stdout }
   })
 }

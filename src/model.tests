@@ -58,6 +58,21 @@ pub fn has_layout(design: Design) -> Bool {
   found
 }
 
+// Returns true if a group can't go in a block by itself, or the fields have more bits than the
+// card.
+pub fn is_hopeless(design: Design) -> Bool {
+  card = design.card
+  one_block = Card { ..card, sectors: 1, blocks_per_sector: 1 }
+  for id in 0..design.fields.size {
+    if not has_layout(Design { ..keep_only(design, tied_to(design, id)), card: one_block }) {
+      return true
+    }
+  }
+
+  card_bits = 8 * card.block_bytes * card.blocks_per_sector * card.sectors
+  design.fields.sum(field => field.bits) > card_bits
+}
+
 // Returns the most bits that can go on the card, with each group on it whole or not at all.
 pub fn most_bits(design: Design) -> Int {
   ids = List.filled_by(design.fields.size, id => FieldId(id))

@@ -138,7 +138,11 @@ pub fn of_failure(design: Design, failure: NoLayout) -> Text {
     text.add("\n  {field_names(design, unplaced.fields)}: {reason(design, unplaced)}")
   }
 
-  text
+  if failure.is_final(design) {
+    "{text}\nNo layout exists for this design."
+  } else {
+    "{text}\nA layout may still exist. A higher --effort searches longer."
+  }
 }
 
 fn reason(design: Design, unplaced: Unplaced) -> Text {

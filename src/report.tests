@@ -181,7 +181,7 @@ test "each list is under its station, and the printed times and totals are the m
 fn print_failure(design: Design, effort: Effort) -> List<(List<FieldId>, Text)>? {
   _ = planner.lay_out(design, effort) catch answer {
     lines = of_failure(design, answer).lines().map(line => copy line)
-    entries = lines[1..].map(line => {
+    entries = lines[1..lines.size - 1].map(line => {
       (names, some(why)) = line.cut_text(": ") else panic("expected a reason")
       (names.words().map(name => field_named(design, name)), copy why)
     })
@@ -193,6 +193,22 @@ fn print_failure(design: Design, effort: Effort) -> List<(List<FieldId>, Text)>?
   }
 
   none
+}
+
+test "a failure's last line is final just if the design is hopeless" (seed: u64) {
+  (meant, given) = sample(seed)
+  _ = planner.lay_out(given, 1) catch answer {
+    expect of_failure(given, answer).lines().last()
+      == if model.is_hopeless(meant) {
+        "No layout exists for this design."
+      } else {
+        "A layout may still exist. A higher --effort searches longer."
+      }
+
+    return
+  }
+
+  expect not model.is_hopeless(meant)
 }
 
 fn field_named(design: Design, name: Str) -> FieldId {
