@@ -69,6 +69,8 @@ pub data Bundle {
   bits: Size = 0,
   terms: Terms = Terms {},
   uses: List<Use> = [],
+  // The sum, over its fields, of the taps that read or write each one.
+  usage: Int = 0,
 }
 
 // A right that's needed for one field and denied for another, so that they can't share a sector.
@@ -91,6 +93,10 @@ pub fn bundle_fields(design: Design) -> List<Bundle> {
   }
 
   for number, transaction in design.transactions {
+    for id in Set.of(transaction.reads + transaction.writes) {
+      by_root[ties.find(id)].usage += transaction.taps
+    }
+
     read_roots = Set.of(transaction.reads.map(id => ties.find(id)))
     var write_counts = Map<Size, Int>()
     for id in transaction.writes { write_counts.increment(ties.find(id)) }

@@ -17,6 +17,20 @@ test "groups that have a field in common make one bundle" {
   expect bundles.map(bundle => bundle.bits) == [13, 2]
 }
 
+test "each field adds its own use, and a transaction that reads and writes it counts once" {
+  bundles = bundle_fields(design_with("""
+    field a 1 bit write scale
+    field b 1 bit write scale
+    field c 1 bit write scale
+    field d 1 bit write scale
+    together a b
+    transaction weigh at scale taps 100 read a write a b
+    transaction look at scale taps 3 read b c
+    transaction later at scale taps 0 write c d
+    """))
+  expect bundles.map(bundle => bundle.usage) == [203, 3, 0]
+}
+
 const sample = """
   field weight 1 bit read lab write scale
   field sacks 1 bit write scale
