@@ -72,6 +72,11 @@ If no layout is found, there's no map, and standard error names the fields that 
       member: no sector is free, and sharing one would give a station denied access
     A layout may still exist. A higher --effort searches longer.
 
+It names the fields whose uses add up to the least, and among such choices the fewest bits. A field's
+use is the sum of `taps` over the transactions that read or write it. Fields that are too wide for a
+block, or whose permissions clash, are always named. This is a search too, so on a large design it
+may miss the least.
+
 The last line is `No layout exists for this design.` instead if a field or a group is too wide for a
 block, a group's permissions clash, or the fields have more bits than the card.
 
@@ -107,7 +112,7 @@ the printer unless it meets them, and the program would stop with a panic if the
 - Each station is granted the access that its transactions need.
 
 **These are checked whenever no layout is found,** in the same way, before any field is named. The
-check looks at the fullest card that the search found, which isn't printed.
+check looks at the best card that the search found, which isn't printed.
 - At least one field is named, and none twice.
 - The fields that aren't named are all on that card. No block holds more bits than it has, no
   `together` line is split, and no station needs a sector that would give it denied access.
@@ -138,6 +143,6 @@ it may not write.
   note say, and the card is checked after each step. The `not granted` lines, the times, the totals
   and the lines that name unplaced fields are compared with the design.
 - **That a sector grants no more than its transactions need.**
-- **That a layout is found and is quick, and that few bits are left out if it isn't.** On designs of
-  up to six fields, the tests compare the search with trying every layout. On cards of up to 256
-  sectors, the scripts in test/ and slow/ compare it with a layout that's known.
+- **That a layout is found and is quick, and that the least used fields are named if it isn't.** On
+  designs of up to six fields, the tests compare the search with trying every choice. On cards of up
+  to 256 sectors, the scripts in test/ and slow/ compare it with a layout that's known.

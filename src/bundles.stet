@@ -73,6 +73,8 @@ pub data Bundle {
   usage: Int = 0,
 }
 
+pub fn Bundle.usage_per_bit(self) -> F64 { F64(@usage) / F64(@bits) }
+
 // A right that's needed for one field and denied for another, so that they can't share a sector.
 pub data Clash { right: Right, needed_for: FieldId, denied_for: FieldId }
 

@@ -9,7 +9,7 @@ pub type Obstacle =
   // No layout can get around these two.
   | wider_than_block
   | clash(Clash)
-  // These two describe the fullest card that the search found.
+  // These two describe the best card that the search found.
   | no_sector_to_share
   | no_room
 
@@ -20,7 +20,7 @@ pub data UsedSector { blocks: List<List<FieldId>> }
 
 pub data NoLayout {
   unplaced: List<Unplaced>,
-  // The fullest card that the search found, which shows that the other fields do fit.
+  // The best card that the search found, which shows that the other fields do fit.
   sectors: List<UsedSector>,
 }
 

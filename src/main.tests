@@ -123,6 +123,59 @@ fn expect_failure(input: Str, entry: Str, verdict: Str) {
   })
 }
 
+test "an unused field is named, and not a smaller one that every tap reads" with scenarios {
+  input = """
+    card 1 sector 1 block 16 bytes
+    station scale
+    field member 4 bytes read scale
+    field spare 16 bytes read scale
+    transaction weigh at scale taps 40 read member
+    """
+  entry = "spare: no block with the right access has room left for 128 bits"
+  expect_failure(input, entry, no_layout_exists)
+}
+
+test "each field of a group adds its use, and a read with a write counts once" with scenarios {
+  input = """
+    card 1 sector 1 block 4 bytes
+    station scale
+    field sacks 1 byte write scale
+    field grams 1 byte write scale
+    field depot 3 bytes write scale
+    together sacks grams
+    transaction weigh at scale taps 3 write sacks grams
+    transaction move at scale taps 5 read depot write depot
+    """
+  entry = "depot: no block with the right access has room left for 24 bits"
+  expect_failure(input, entry, no_layout_exists)
+}
+
+test "of two fields with the same use, the smaller is named" with scenarios {
+  input = """
+    card 1 sector 1 block 4 bytes
+    station scale
+    field village 3 bytes read scale
+    field region 2 bytes read scale
+    transaction look at scale taps 7 read village region
+    """
+  entry = "region: no block with the right access has room left for 16 bits"
+  expect_failure(input, entry, no_layout_exists)
+}
+
+const cocoa: [u8] = embed "../examples/cocoa.card"
+
+test "on too few sectors, the cocoa example gives up its least used fields" with scenarios {
+  (sectors, names) = each((4, "name phone"), (3, "name phone paid_grams paid_francs"))
+  input = cocoa.utf8_lossy().replace("card 8 ", "card {sectors} ")
+  with_tool(() => {
+    ran = run_command("", input: input)
+    expect ran.exit_code == 1 and ran.stdout == ""
+    lines = ran.stderr.lines()
+    expect lines[1..lines.size - 1].map(line => line.cut(':').0.trim()).join(" ") == names
+    expect lines.last() == may_still_exist
+  })
+}
+
 test "fields with just the card's bits may have a layout, and with one more don't" with scenarios {
   (b_bits, smallest, verdict) = each((5, "a b", may_still_exist), (6, "a", no_layout_exists))
   input = """

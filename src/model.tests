@@ -73,18 +73,30 @@ pub fn is_hopeless(design: Design) -> Bool {
   design.fields.sum(field => field.bits) > card_bits
 }
 
-// Returns the most bits that can go on the card, with each group on it whole or not at all.
-pub fn most_bits(design: Design) -> Int {
-  ids = List.filled_by(design.fields.size, id => FieldId(id))
-  var most = 0
-  for choice in 0..1 << ids.size {
-    kept = ids.filter(id => (choice >> id) % 2 == 1)
-    bits = kept.sum(id => design.fields[id].bits)
-    is_whole = design.groups.all(group => group.all(id => kept.has(id) == kept.has(group[0])))
-    if bits > most and is_whole and has_layout(keep_only(design, kept)) { most = bits }
+// Returns the sum of these fields' uses, and then of their bits.
+pub fn loss(design: Design, left_out: [FieldId]) -> (Int, Int) {
+  var uses = 0
+  for id in left_out {
+    for transaction in design.transactions {
+      if transaction.reads.has(id) or transaction.writes.has(id) { uses += transaction.taps }
+    }
   }
 
-  most
+  (uses, left_out.sum(id => design.fields[id].bits))
+}
+
+// Returns the least loss that lets the rest go on the card, with each group whole or not at all.
+pub fn least_loss(design: Design) -> (Int, Int) {
+  ids = List.filled_by(design.fields.size, id => FieldId(id))
+  var least = loss(design, ids)
+  for choice in 0..1 << ids.size {
+    kept = ids.filter(id => (choice >> id) % 2 == 1)
+    lost = loss(design, ids.filter(id => not kept.has(id)))
+    is_whole = design.groups.all(group => group.all(id => kept.has(id) == kept.has(group[0])))
+    if lost < least and is_whole and has_layout(keep_only(design, kept)) { least = lost }
+  }
+
+  least
 }
 
 // Returns the fields that `together` lines tie to this one, including itself, in order.

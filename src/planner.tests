@@ -55,7 +55,7 @@ test "finds a layout that largest-first packing misses" {
   expect obstacles("card 1 sector 2 blocks 10 bytes\n{fields}").is_empty()
 }
 
-test "leaves out as few bits as it can" {
+test "among fields that are used alike, it leaves out as few bits as it can" {
   fields = "field a 5 bits\nfield b 4 bits\nfield c 4 bits"
   expect obstacles("card 1 sector 1 block 1 byte\n{fields}") == [([0], :no_room)]
 }

@@ -215,14 +215,14 @@ fn field_named(design: Design, name: Str) -> FieldId {
   design.fields.find_where(field => field.name == name) else panic("there's no field {name}")
 }
 
-test "the fields that aren't named do fit, and no choice would leave out fewer bits" (seed: u64) {
+test "the fields that aren't named do fit, and no choice would lose less" (seed: u64) {
   small = model.small_design(seed)
   entries = print_failure(small, default_effort) else return
   named = entries.flat_map(((ids, _)) => ids)
   others = List.filled_by(small.fields.size, id => FieldId(id)).filter(id => not named.has(id))
   expect named.size + others.size == small.fields.size
   expect model.has_layout(model.keep_only(small, others))
-  expect others.sum(id => small.fields[id].bits) == model.most_bits(small)
+  expect model.loss(small, named) == model.least_loss(small)
 }
 
 test "each line of a failure names one whole group, with a reason that's true of it" (seed: u64) {

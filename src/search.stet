@@ -17,22 +17,47 @@ pub const default_effort = 10
 // Separate searches, which run side by side. It's fixed so that the cores don't affect the answer.
 const attempts = 4
 
-// Any bundle that's left out has no spot in the packing that's returned.
-pub fn pack(design: Design, bundles: [Bundle], effort: Effort) -> Packing {
-  packed = search_from(first_packing(design, bundles), effort)
-  if packed.left_out().is_empty() { return packed }
-  retried = search_from(neediest_first(design, bundles), effort)
-  if retried.left_out_bits() < packed.left_out_bits() { retried } else { packed }
+// What a search tries to keep on the card. Going by bits is the better way to find a layout, since
+// large bundles are the hard ones to place. Going by usage leaves out what matters least.
+type Priority = bits | usage
+
+// Returns what it costs to leave these bundles out. Less is better.
+fn Priority.loss(self, bundles: [Bundle], ids: [BundleId]) -> (Int, Int) {
+  usage = if self is :usage { ids.sum(id => bundles[id].usage) } else { 0 }
+  (usage, ids.sum(id => bundles[id].bits))
 }
 
-fn search_from(take start: Packing, effort: Effort) -> Packing {
+// Returns each bundle's loss as one number, in which a single tap outweighs all the bits.
+fn Priority.weights(self, bundles: [Bundle]) -> List<F64> {
+  per_tap = if self is :usage { F64(bundles.sum(bundle => bundle.bits)) } else { 0.0 }
+  bundles.map(bundle => per_tap * F64(bundle.usage) + F64(bundle.bits))
+}
+
+fn Priority.best_of(self, take packings: List<Packing>) -> Packing {
+  packings.min_by(packed => (@loss(packed.bundles, packed.left_out()), packed.cost()))
+    else panic("there's a packing")
+}
+
+// Any bundle that's left out has no spot in the packing that's returned.
+pub fn pack(design: Design, bundles: [Bundle], effort: Effort) -> Packing {
+  packed = search_from(first_packing(design, bundles), :bits, effort)
+  if packed.left_out().is_empty() { return packed }
+  retried = search_from(neediest_first(design, bundles), :bits, effort)
+  if retried.left_out().is_empty() { return retried }
+
+  // Usage has no say until both have failed, or it would change the maps of designs that fit.
+  start = Priority.usage.best_of([packed, retried, most_used_first(design, bundles)])
+  search_from(start, :usage, effort)
+}
+
+fn search_from(take start: Packing, priority: Priority, effort: Effort) -> Packing {
   results = parallel.filled_by(attempts, attempt => {
-    fitted = fit(start, random.stream(1, attempt), move_budget(start, :tight_fit, effort))
+    fitted = fit(start, priority, random.stream(1, attempt), move_budget(start, :tight_fit, effort))
     if not fitted.left_out().is_empty() { return fitted }
     shorten(fitted, random.stream(2, attempt), move_budget(fitted, :short_taps, effort))
   })
 
-  results.min_by(packed => (packed.left_out_bits(), packed.cost())) else panic("there's an attempt")
+  priority.best_of(results)
 }
 
 // Returns how many times a search may move a bundle. More bundles need more moves, but a larger
@@ -83,6 +108,17 @@ fn neediest_first(design: Design, bundles: [Bundle]) -> Packing {
   packed
 }
 
+// Gives the card's room to the bundles that have the most usage for each of their bits.
+fn most_used_first(design: Design, bundles: [Bundle]) -> Packing {
+  var packed = Packing(design.card, bundles, design.transactions.size)
+  ids = packed.left_out().sorted_by(id => -bundles[id].usage_per_bit())
+  for alike in ids.chunks_by(id => bundles[id].usage_per_bit()) {
+    add_largest_first(edit packed, alike, first_sector: 0)
+  }
+
+  packed
+}
+
 fn fill_gaps(edit packed: Packing) {
   add_largest_first(edit packed, packed.left_out(), first_sector: 0)
 }
@@ -101,20 +137,29 @@ fn add_largest_first(edit packed: Packing, ids: [BundleId], first_sector: Int) {
   }
 }
 
-// Looks for a way to get every bundle on the card, or else as many bits as it can.
-fn fit(take start: Packing, rng: random.Rng, budget: Int) -> Packing {
+// Looks for a way to get every bundle on the card, or else to lose as little as it can.
+fn fit(take start: Packing, priority: Priority, rng: random.Rng, budget: Int) -> Packing {
   bundles = start.bundles
   var best = start, waiting = start.left_out(), still_waiting = List<BundleId>()
-  var fewest_bits = start.left_out_bits()
+  var least = priority.loss(bundles, waiting)
+  weights = priority.weights(bundles)
 
   // A bundle grows more urgent while it waits, until it pushes out others that are easier to place.
-  var urgency = bundles.map(bundle => F64(bundle.bits))
-  var step = Shuffle(start, rng), moves = 0
+  var urgency = copy weights
+  var step = Shuffle(start, rng), moves = 0, order = List<BundleId>()
   while not waiting.is_empty() and moves < budget {
     old_tightness = step.packed.tightness()
     step.lift(waiting)
     moves += step.lifted.size
-    for index in 0..step.lifted.size { _ = step.put_down(step.lifted[index], :tight_fit) }
+    order.clear()
+    order.extend(step.lifted)
+    if priority is :usage {
+      // Those that go first get the room. The order has to vary, but unused ones can always wait.
+      if step.rng.chance(0.5) { order.sort_by(id => -urgency[id] / F64(bundles[id].bits)) }
+      order.sort_by(id => bundles[id].usage == 0)
+    }
+
+    for id in order { _ = step.put_down(id, :tight_fit) }
 
     still_waiting.clear()
     for id in waiting {
@@ -125,8 +170,8 @@ fn fit(take start: Packing, rng: random.Rng, budget: Int) -> Packing {
       if step.packed.homes[id] is none { still_waiting.push(id) }
     }
 
-    bits = still_waiting.sum(id => bundles[id].bits)
-    if bits < fewest_bits { (best, fewest_bits) = (step.packed, bits) }
+    loss = priority.loss(bundles, still_waiting)
+    if loss < least { (best, least) = (step.packed, loss) }
     (before, after) = (waiting.sum(id => urgency[id]), still_waiting.sum(id => urgency[id]))
     if after < before or (after == before and step.packed.tightness() >= old_tightness) {
       swap(edit waiting, edit still_waiting)
@@ -134,7 +179,7 @@ fn fit(take start: Packing, rng: random.Rng, budget: Int) -> Packing {
       step.undo()
     }
 
-    for id in waiting { urgency[id] += 0.02 * F64(bundles[id].bits) }
+    for id in waiting { urgency[id] += 0.02 * weights[id] }
   }
 
   fill_gaps(edit best)

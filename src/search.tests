@@ -35,15 +35,21 @@ test "the packing for a second try gives sectors to the fields that need rights,
 }
 
 // On a small design the searches all end alike, so this needs a larger one.
-test "of the searches that run side by side, the one that leaves out the fewest bits wins" {
+test "of the searches that run side by side, the one that loses the least wins" {
   var rng = random.new(each(0..3))
-  fields = List.filled_by(40, id => "field f{id} {rng.between(100, 500)} bits\n").join("")
-  crowded = parse("card 2 sectors 4 blocks 100 bytes\n{fields}")
-  movable = bundle_fields(crowded)
-  start = first_packing(crowded, movable)
-  left_out = List.filled_by(attempts, attempt => {
-    fit(start, random.stream(1, attempt), move_budget(start, :tight_fit, 1)).left_out_bits()
+  fields = List.filled_by(40, id => {
+    "field f{id} {rng.between(100, 500)} bits read desk\n"
+      + "transaction t{id} at desk taps {rng.below(100)} read f{id}\n"
   })
 
-  expect pack(crowded, movable, 1).left_out_bits() == left_out.min()
+  crowded = parse("card 2 sectors 4 blocks 100 bytes\nstation desk\n{fields.join("")}")
+  movable = bundle_fields(crowded)
+  start = first_packing(crowded, movable)
+  priority = each(Priority.all)
+  losses = List.filled_by(attempts, attempt => {
+    fitted = fit(start, priority, random.stream(1, attempt), move_budget(start, :tight_fit, 1))
+    priority.loss(movable, fitted.left_out())
+  })
+
+  expect priority.loss(movable, search_from(start, priority, 1).left_out()) == losses.min()
 }

@@ -25,7 +25,7 @@ expect_text out 'Uses 6 blocks in 5 of 8 sectors. Total time for 59 taps: 1,778 
 # Each of the four stations writes fields of its own, so three sectors are too few.
 sed 's/^card 8 /card 3 /' "$example" > small.card
 expect_exit 1 "$PROGRAM" small.card
-expect_text err 'graded_sack grade moisture: no sector is free'
+expect_text err 'paid_grams paid_francs: no sector is free'
 test ! -s out
 
 expect_exit 2 "$PROGRAM" --effort 0 "$example"
