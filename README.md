@@ -86,7 +86,8 @@ local search, so it may miss the best layout, or miss a layout altogether, most 
 that's almost full. `--effort 100` searches ten times as long as the default. A card with 200 fields
 takes a second or two, and thousands of fields or transactions can take 5 to 20 seconds. The same
 design and effort always give the same map, but a changed design or a new version of this command may
-move any field, so keep the map of cards that you've issued.
+move any field, so keep the map of cards that you've issued. A design that doesn't fit takes longest,
+since it's searched twice for a layout, and once more for the fields to leave out.
 
 On generated cards that are 94% full, and whose best layout is known, the total time came to:
 
@@ -121,7 +122,8 @@ check looks at the best card that the search found, which isn't printed.
   and a layout may still exist. If fields are called too wide for a block, or have to change together
   with permissions that clash, it's proved that the design has no layout.
 
-It's also proved that the command then prints no map, writes to standard error and exits with 1.
+It's also proved that the command then prints no map, writes to standard error and exits with 1, and
+that the line `No layout exists for this design.` is never chosen for a design that has a layout.
 
 **These are proved of the lists,** for any layout:
 - A transaction reads and writes the blocks of the fields that it names, and writes no other.
@@ -142,6 +144,7 @@ it may not write.
 - **The printed text.** A simulated station does just what each step's field names and `(to keep ...)`
   note say, and the card is checked after each step. The `not granted` lines, the times, the totals
   and the lines that name unplaced fields are compared with the design.
+- **That a field that's too wide, or a clash, is always given as that,** and so is called final.
 - **That a sector grants no more than its transactions need.**
 - **That a layout is found and is quick, and that the least used fields are named if it isn't.** On
   designs of up to six fields, the tests compare the search with trying every choice. On cards of up

@@ -151,6 +151,10 @@ spec fn must_write(design: Design, station: StationId, ids: [FieldId]) -> Bool {
   }
 }
 
+pub spec fn has_no_layout(design: Design) -> Bool {
+  every layout: Layout { not is_sound(design, layout) }
+}
+
 // Nobody is told that fields are too wide for a block, or that they clash, if the design has a
 // layout after all.
 pub proof fn no_false_alarm(design: Design, failure: NoLayout, entry: Unplaced, layout: Layout) {
@@ -170,6 +174,29 @@ pub proof fn no_false_alarm(design: Design, failure: NoLayout, entry: Unplaced, 
 
 // Returns true if the design is known to have no layout, so that a longer search would be no use.
 pub fn NoLayout.is_final(self, design: Design) -> Bool {
+  proved require is_truthful(design, self)
+  claim if result { has_no_layout(design) }
+  claim result
+    == ((any entry in @unplaced { entry.obstacle is :wider_than_block | :clash(_) })
+      or design.fields.sum(field => field.bits)
+        > design.card.sectors * design.card.blocks_per_sector * 8 * design.card.block_bytes)
+
+  prove every layout: Layout {
+    if is_sound(design, layout) {
+      design.fields.sum(field => field.bits) <= design.card.sectors * sector_bits(design)
+    }
+  } by {
+    if is_sound(design, layout) { card_holds_every_field(design, layout) }
+  }
+
+  prove every layout: Layout {
+    every entry in @unplaced {
+      if is_sound(design, layout) { entry.obstacle is :no_sector_to_share | :no_room }
+    }
+  } by {
+    if is_sound(design, layout) { no_false_alarm(design, self, entry, layout) }
+  }
+
   @unplaced.any(entry => entry.obstacle is :wider_than_block | :clash(_))
     or design.fields.sum(field => field.bits) > design.card.bits()
 }

@@ -1,7 +1,7 @@
 // The text that the command prints: the card map and the stations' lists, or what wasn't placed.
 import unicode
 import ./design { Access, Design, FieldId, StationId, Transaction }
-import ./failure { NoLayout, Unplaced, is_truthful }
+import ./failure { NoLayout, Unplaced, has_no_layout, is_truthful }
 import ./layout { Address, Layout, is_sound }
 import ./tap { Tap }
 
@@ -138,11 +138,18 @@ pub fn of_failure(design: Design, failure: NoLayout) -> Text {
     text.add("\n  {field_names(design, unplaced.fields)}: {reason(design, unplaced)}")
   }
 
-  if failure.is_final(design) {
-    "{text}\nNo layout exists for this design."
-  } else {
-    "{text}\nA layout may still exist. A higher --effort searches longer."
-  }
+  "{text}\n{verdict(design, failure)}"
+}
+
+fn verdict(design: Design, failure: NoLayout) -> Str {
+  proved require is_truthful(design, failure)
+
+  // Nobody is told that no layout exists for a design that has one.
+  claim result == "A layout may still exist. A higher --effort searches longer."
+    or has_no_layout(design)
+
+  if failure.is_final(design) { return "No layout exists for this design." }
+  "A layout may still exist. A higher --effort searches longer."
 }
 
 fn reason(design: Design, unplaced: Unplaced) -> Text {

@@ -1,4 +1,5 @@
-// Lemmas that lead from "no two fields overlap" to "their widths add up to no more than a block".
+// Lemmas that lead from "no two fields overlap" to "their widths add up to no more than a block",
+// and from there to a sector and the whole card.
 part of failure
 
 proof fn part_is_distinct(design: Design, lists: [[FieldId]], ids: [FieldId]) {
@@ -38,4 +39,70 @@ proof fn block_holds_its_fields(design: Design, layout: Layout, ids: [FieldId], 
   } else if ids.find_max_by(id => layout.places[id].first_bit) is some(last) {
     block_holds_its_fields(design, layout, ids.without(last), layout.places[ids[last]].first_bit)
   }
+}
+
+spec fn sector_bits(design: Design) -> Int {
+  design.card.blocks_per_sector * (8 * design.card.block_bytes)
+}
+
+spec fn are_distinct(design: Design, ids: [FieldId]) -> Bool {
+  every id in ids { id < design.fields.size and ids.count_of(id) == 1 }
+}
+
+// These fields are all in the first `blocks` blocks of one sector.
+proof fn blocks_hold_their_fields(
+  design: Design,
+  layout: Layout,
+  ids: [FieldId],
+  sector: Int,
+  blocks: Int,
+) {
+  require is_sound(design, layout), are_distinct(design, ids), blocks >= 0
+  require every id in ids {
+    layout.places[id].address.sector == sector and layout.places[id].address.block < blocks
+  }
+
+  claim width(design, ids) <= blocks * (8 * design.card.block_bytes)
+  decreases blocks
+
+  if blocks > 0 {
+    last = ids.filter(id => layout.places.get(id)?.address.block == blocks - 1)
+    rest = ids.filter(id => not (layout.places.get(id)?.address.block == blocks - 1))
+    prove width(design, ids) == width(design, last) + width(design, rest)
+    block_holds_its_fields(design, layout, last, 8 * design.card.block_bytes)
+    blocks_hold_their_fields(design, layout, rest, sector, blocks - 1)
+  }
+}
+
+// These fields are all in the card's first `sectors` sectors.
+proof fn sectors_hold_their_fields(design: Design, layout: Layout, ids: [FieldId], sectors: Int) {
+  require is_sound(design, layout), are_distinct(design, ids), sectors >= 0
+  require every id in ids { layout.places[id].address.sector < sectors }
+  claim width(design, ids) <= sectors * sector_bits(design)
+  decreases sectors
+
+  if sectors > 0 {
+    last = ids.filter(id => layout.places.get(id)?.address.sector == sectors - 1)
+    rest = ids.filter(id => not (layout.places.get(id)?.address.sector == sectors - 1))
+    prove width(design, ids) == width(design, last) + width(design, rest)
+    blocks_hold_their_fields(design, layout, last, sectors - 1, design.card.blocks_per_sector)
+    sectors_hold_their_fields(design, layout, rest, sectors - 1)
+  }
+}
+
+spec fn first_ids(design: Design, count: Size) -> [FieldId] {
+  require count <= design.fields.size
+  claim every id in result { id < count and result.count_of(id) == 1 }
+  claim width(design, result) == design.fields[..count].sum(field => field.bits)
+  decreases count
+
+  if count == 0 { [] } else { first_ids(design, count - 1) + [FieldId(count - 1)] }
+}
+
+proof fn card_holds_every_field(design: Design, layout: Layout) {
+  require is_sound(design, layout)
+  claim design.fields.sum(field => field.bits) <= design.card.sectors * sector_bits(design)
+
+  ids = first_ids(design, design.fields.size)
+  sectors_hold_their_fields(design, layout, ids, design.card.sectors)
 }
