@@ -14,6 +14,9 @@ None.
 6. If no layout is found, I'm told which fields couldn't be placed, and I get no map. The fields
    that aren't named do fit, a `together` group is named whole, and each reason is true.
 7. I'm never told that no layout exists for a design that has one.
+8. With `--keep`, a printed map has every field of MAP at exactly the bits that it had, and no other
+   field on them. Rules 1 to 7 hold too.
+9. I'm never told that no layout keeps the map when one does, by the rules for placing new fields.
 
 ## Other rules
 - When not all of the fields fit, those whose uses add up to the least are named, and among such
@@ -30,15 +33,37 @@ None.
 - Opening a sector takes 6 ms, reading a block 3 ms and writing one 8 ms. A sector stays open for the
   rest of the tap.
 - A transaction may write only some of a `together` line's fields, as a correction does.
-- A changed design may move any field.
+- Without `--keep`, a changed design may move any field.
 - The default effort is held to seconds, however large the card.
 - `together` lines that have a field in common put all of their fields in one block.
 - A transaction that uses a field that its station is denied is a mistake in the input (exit 2).
 - A line ends with LF or CR LF. Any other line break inside a line, such as a lone CR, is a mistake
   in the input, even in a comment.
 - Names are made of ASCII letters, digits, `_` and `-`, and can't be `read` or `write`. Case matters.
-- A number is at most 4,294,967,295, and only `taps` may be 0. `--effort` is from 1 to 65,535.
-- In a block, fields of whole bytes come first, so that each starts on a byte. Bits count from 0.
+- A design's numbers are at most 4,294,967,295, and only `taps` may be 0. `--effort` is from 1 to
+  65,535.
+- In a new block, fields of whole bytes come first, so that each starts on a byte. Bits count from 0.
 - Blocks are written in the order that the transaction names their fields. A block with several of
   them goes where its last is named, so the field that's named last is never written early.
 - Sectors that aren't on the map are unused, and grant nothing.
+
+With `--keep MAP`:
+- Only the lines from the first `Card map` to the next blank line, or the end, count. They end as a
+  design's do, and have no comments. Sectors, blocks and fields may come in any order, but a block
+  is under its own sector. One bit is `bit 5` or `bits 5-5`.
+- A MAP that can't be read, has no card map, has a line in another form, gives a sector, block or
+  field twice, or has fields that overlap is a mistake in the input (exit 2).
+- In a kept block, new fields follow the last kept bit: first those that aren't whole bytes, then
+  the whole bytes, from the next start of a byte, each kind in the design's order. Unused bits before
+  the last kept bit stay unused, and don't count as room.
+- New sectors and blocks take the lowest unused numbers, in the order of their first fields. A sector
+  that MAP gives no block is unused.
+- Grants come from today's design. A sector of the new map gets a `grant` line if it isn't on MAP, or
+  its readers or writers aren't the stations that MAP lists, which needn't be in the design.
+- MAP can't be kept (exit 1) if a kept field is missing, has another size or is outside the card, a
+  group has kept fields in different blocks, new fields that are tied to kept ones have no room in
+  their block, or those fields would give a station denied access by sharing their sector. Every
+  problem gets a line, and denied access gets one for each sector, station and action.
+- If other new fields don't fit, only new fields are named. The last line is chosen as without
+  `--keep`, so MAP's unused bits never make it `No layout exists for this design.`
+- The search may miss the best answer, but not on a design of up to six fields.
