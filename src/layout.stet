@@ -10,8 +10,9 @@ pub data Place { address: Address, first_bit: Size }
 pub data Layout {
   // Where each field is.
   places: List<Place>,
-  // Who may use each sector. The card's later sectors are unused, and nobody may use them.
-  grants: List<Access>,
+  // Who may use each sector, by its number. The card's other sectors are unused, and nobody may use
+  // them.
+  grants: Map<Size, Access>,
 }
 
 pub fn Layout.address(self, id: FieldId) -> Address { @places[id].address }
@@ -29,9 +30,9 @@ pub spec fn is_sound(design: Design, layout: Layout) -> Bool {
 // Every field is inside one block that the card has.
 spec fn fits_card(design: Design, layout: Layout) -> Bool {
   layout.places.size == design.fields.size
-    and layout.grants.size <= design.card.sectors
+    and (every sector, _ in layout.grants { sector < design.card.sectors })
     and every id, place in layout.places {
-      place.address.sector < layout.grants.size
+      layout.grants.has(place.address.sector)
         and place.address.block < design.card.blocks_per_sector
         and place.first_bit + design.fields[id].bits <= 8 * design.card.block_bytes
     }
@@ -112,9 +113,10 @@ fn Layout.check_bounds(self, design: Design) -> Bool {
   claim if result { fits_card(design, self) }
 
   card = design.card
-  if @places.size != design.fields.size or @grants.size > card.sectors { return false }
+  if @places.size != design.fields.size { return false }
+  if @grants.any((sector, _) => sector >= card.sectors) { return false }
   for id, place in @places {
-    if place.address.sector >= @grants.size { return false }
+    if not @grants.has(place.address.sector) { return false }
     if place.address.block >= card.blocks_per_sector { return false }
     if @end_bit(design, id) > card.block_bits() { return false }
   }

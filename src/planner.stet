@@ -1,6 +1,6 @@
 // Turns a design into a checked layout, or says which fields couldn't be placed and why.
 import ./bundles { Bundle, bundle_fields }
-import ./design { Design, FieldId }
+import ./design { Access, Design, FieldId }
 import ./failure { NoLayout, Obstacle, Unplaced, UsedSector, is_truthful }
 import ./layout { Address, Layout, Place, is_sound }
 import ./packing { Packing }
@@ -74,9 +74,11 @@ fn used_sectors(packed: Packing) -> Map<Size, UsedSector> {
 // Gives each field its bits. Sectors and blocks are numbered in the order of their first fields,
 // with no gaps.
 fn arrange(design: Design, packed: Packing) -> Layout {
-  sectors = used_sectors(packed)
   var places = List<Place?>.filled(design.fields.size, none)
-  for sector, used in sectors.values() {
+  var grants = Map<Size, Access>()
+  for packed_sector, used in used_sectors(packed) {
+    sector = grants.size
+    grants[sector] = packed.sectors[packed_sector].terms.grant()
     for block, ids in used.blocks {
       // Fields of whole bytes go first, so that each of them starts on a byte.
       var first_bit: Size = 0
@@ -87,8 +89,5 @@ fn arrange(design: Design, packed: Packing) -> Layout {
     }
   }
 
-  Layout {
-    places: places.map(place => place else panic("every field is on the card")),
-    grants: sectors.keys().map(number => packed.sectors[number].terms.grant()),
-  }
+  Layout { places: places.map(place => place else panic("every field is on the card")), grants }
 }

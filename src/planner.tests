@@ -22,7 +22,7 @@ const two_owners = """
 test "fields with different writers get different sectors, however much room there is" {
   planned = plan("card 2 sectors 4 blocks 16 bytes\n{two_owners}")
   expect planned.places.map(place => place.address.sector) == [0, 1]
-  expect planned.grants.map(grant => grant.writers.keys()) == [[0], [1]]
+  expect planned.grants.map((_, grant) => grant.writers.keys()) == [[0], [1]]
   expect obstacles("card 1 sector 4 blocks 16 bytes\n{two_owners}") is [(_, :no_sector_to_share)]
 }
 
@@ -46,7 +46,7 @@ test "a field of whole bytes starts on a byte" {
 
 test "a card may be huge, or have no fields" {
   huge = "card 4294967295 sectors 4294967295 blocks 4294967295 bytes\n"
-  expect plan(huge) == Layout { places: [], grants: [] }
+  expect plan(huge) == Layout { places: [], grants: Map() }
   expect plan("{huge}field a 4294967295 bytes\nfield b 4294967295 bytes").places.size == 2
 }
 

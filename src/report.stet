@@ -31,11 +31,12 @@ type Report {
 fn Report.add_map(edit self) {
   @text.add("Card map\n")
   blocks = @contents.keys().sorted_by(address => address.block).group_by(address => address.sector)
-  for sector, grant in @layout.grants {
+  for sector in @layout.grants.keys().sorted() {
+    grant = @layout.grants[sector]
     @text.add("  sector {sector}  read: {station_names(@design, grant.readers)}")
     @text.add("  write: {station_names(@design, grant.writers)}\n")
     var rows = List<List<Text>>()
-    for address in blocks.get(sector) else panic("a layout has no gaps") {
+    for address in blocks.get(sector) else panic("a sector on the map has a field") {
       for index, id in @fields_in(address) {
         first = @layout.places[id].first_bit
         field = @design.fields[id]

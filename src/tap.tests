@@ -8,7 +8,7 @@ const far = Address { sector: 1, block: 0 }
 fn tap_for(reads: [FieldId], writes: [FieldId]) -> Tap {
   places = [first, first, second, far].map(address => Place { address, first_bit: 0 })
   transaction = Transaction { name: "t", station: 0, taps: 1, reads, writes }
-  Tap.plan(Layout { places, grants: [] }, transaction)
+  Tap.plan(Layout { places, grants: Map() }, transaction)
 }
 
 test "each sector is opened once, and each block is read once" {
