@@ -50,7 +50,8 @@ None.
 With `--keep MAP`:
 - Only the lines from the first `Card map` to the next blank line, or the end, count. They end as a
   design's do, and have no comments. Sectors, blocks and fields may come in any order, but a block
-  is under its own sector. One bit is `bit 5` or `bits 5-5`.
+  is under its own sector. One bit is `bit 5` or `bits 5-5`. A number of 2^56 or more, which is far
+  outside any card, is a line in another form.
 - A MAP that can't be read, has no card map, has a line in another form, gives a sector, block or
   field twice, or has fields that overlap is a mistake in the input (exit 2).
 - In a kept block, new fields follow the last kept bit: first those that aren't whole bytes, then

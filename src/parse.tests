@@ -158,3 +158,90 @@ test "damaged text is read or refused, and never panics" (position: u16, new_byt
     return
   }
 }
+
+const sample_map = """
+  Card map
+    sector 2  read: office scale  write: (nobody)
+      block 2.5  bits 4-35  member
+                 bit 40     is_wet
+      block 2.0  bits 0-34359738359  photo
+    sector 0  read: (nobody)  write: lab
+  """
+
+fn slot_at(sector: Size, block: Size, first_bit: Size, bits: Size) -> Slot {
+  Slot { place: Place { address: Address { sector, block }, first_bit }, bits }
+}
+
+test "a map may skip numbers and bits, and come in any order" {
+  expect parse_map(sample_map) == IssuedMap {
+    slots: Map.of_pairs([
+      ("member", slot_at(2, 5, 4, 32)),
+      ("is_wet", slot_at(2, 5, 40, 1)),
+      ("photo", slot_at(2, 0, 0, 34_359_738_360)),
+    ]),
+    grants: Map.of_pairs([
+      (2, Grant { readers: Set.of(["office", "scale"]), writers: Set() }),
+      (0, Grant { readers: Set(), writers: Set.of(["lab"]) }),
+    ]),
+  }
+}
+
+test "only the card map's lines count, however they're spaced" {
+  before = each("", "\u{feff}", "Season 1\rbit 3\n\n")
+  after = each("", "\n", "\n \t\nCard map\n  sector 2\rStation scale\n")
+  text =
+    (before + sample_map + after).replace(" ", each(" ", "\t ")).replace("\n", each("\n", "\r\n"))
+  expect parse_map(text) == parse_map(sample_map)
+}
+
+expect parse_map("Card map") == IssuedMap {}
+expect parse_map("") is none
+expect parse_map(sample_map.replace("Card map", "Card map 2")) is none
+
+test "a mistake in a map is given with its line" {
+  (right, wrong, line_number, message) = each(
+    ("sector 2 ", "sector -2 ", 2, "expected a sector's number, but found \"-2\""),
+    ("read: office", "office", 2, "expected read:, but found \"office\""),
+    ("  write: lab", "", 6, "expected write:, but the line ends"),
+    ("write: lab", "write:", 6, "expected a station's name, but the line ends"),
+    (
+      "write: (nobody)",
+      "write: (nobody) lab",
+      2,
+      "expected the end of the line, but found \"lab\"",
+    ),
+    ("block 2.5", "block 2", 3, "expected a block such as 0.1, but found \"2\""),
+    ("block 2.5", "block 1.5", 3, "block 1.5 isn't under sector 1"),
+    ("block 2.5", "", 3, "expected sector or block, but found \"bits\""),
+    ("write: lab", "write: lab\nbit 50 x", 7, "expected sector or block, but found \"bit\""),
+    ("bits 4-35  member", "", 3, "expected bit or bits, but the line ends"),
+    ("4-35", "35-4", 3, "expected the first and last bits, such as 32-47, but found \"35-4\""),
+    ("4-35", "4", 3, "expected the first and last bits, such as 32-47, but found \"4\""),
+    ("bit 40", "bit 40-41", 4, "expected a bit's number, but found \"40-41\""),
+    (
+      "bit 40",
+      "bit 72057594037927936",
+      4,
+      "expected a bit's number, but found \"72057594037927936\"",
+    ),
+    ("is_wet", "", 4, "expected a field's name, but the line ends"),
+    ("is_wet", "is_wet # rain", 4, "expected the end of the line, but found \"#\""),
+    (
+      "bit 40",
+      "bit\r40",
+      4,
+      "expected a line that ends with LF or CR LF, but found the line break U+000D",
+    ),
+    ("sector 0", "sector 02", 6, "sector 2 is given twice"),
+    ("block 2.0", "block 2.5", 5, "block 2.5 is given twice"),
+    ("photo", "member", 5, "member is given twice"),
+    ("bit 40", "bit 35", 4, "is_wet overlaps member"),
+    ("bit 40", "bits 0-4", 4, "is_wet overlaps member"),
+    ("is_wet", "is_wet\nbit 9 flag", 5, "flag overlaps member"),
+  )
+  expect parse_map(sample_map.replace(right, wrong)) fails Mistake { line_number, message }
+}
+
+test "no text makes the map's reader panic" (text: Text) {
+  _ = parse_map("{sample_map}\n{text}") catch _ {}
+}

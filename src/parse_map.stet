@@ -1,0 +1,136 @@
+// Reads the card map out of what the command printed, or out of lines in the same form.
+part of parse
+
+// Returns none if the text has no card map.
+pub fn parse_map(text: Str) -> IssuedMap? {
+  lines = text.trim_prefix("\u{feff}").lines()
+  heading = try lines.find_where(line => line.words().list() is ["Card", "map"])
+  var parser = MapParser {}
+  for index in heading..lines.size {
+    line = lines[index]
+    if line.is_blank() { break }
+    var words = Words { items: line.words().list() }
+    {
+      check_is_one_line(line)
+      if index > heading { parser.add_line(edit words, index + 1) }
+    } catch problem {
+      fail Mistake { line_number: index + 1, message: problem.message }
+    }
+  }
+
+  parser.check_overlaps()
+  parser.issued
+}
+
+type MapParser {
+  issued: IssuedMap = IssuedMap {},
+  // The sector and the block that the next field is in.
+  sector: Size? = none,
+  block: Address? = none,
+  blocks: Set<Address> = Set(),
+  line_numbers: Map<Text, Int> = Map(),
+}
+
+fn MapParser.add_line(edit self, edit words: Words, line_number: Int) {
+  if words.skip("sector") {
+    @add_sector(edit words)
+  } else {
+    if words.skip("block") { @add_block(edit words) }
+    @add_field(edit words, line_number)
+  }
+
+  if not words.is_done() { fail words.expected("the end of the line") }
+}
+
+// sector 0  read: office scale  write: office
+fn MapParser.add_sector(edit self, edit words: Words) {
+  sector = map_number(words.peek()) else fail words.expected("a sector's number")
+  words.at += 1
+  if @issued.grants.has(sector) { fail Problem { message: "sector {sector} is given twice" } }
+  readers = words.stations_after("read:")
+  @issued.grants[sector] = Grant { readers, writers: words.stations_after("write:") }
+  (@sector, @block) = (sector, none)
+}
+
+fn Words.stations_after(edit self, label: Str) -> Set<Text> {
+  if not @skip(label) { fail @expected(label) }
+  var names = Set<Text>()
+  if @skip("(nobody)") { return names }
+  loop {
+    names.add(@name("station"))
+    if @is_done() or @peek() == "write:" { return names }
+  }
+}
+
+// block 0.1
+fn MapParser.add_block(edit self, edit words: Words) {
+  (sector, block) = number_pair(words.peek(), '.') else fail words.expected("a block such as 0.1")
+  words.at += 1
+  address = Address { sector, block }
+  if @blocks.has(address) {
+    fail Problem { message: "block {sector}.{block} is given twice" }
+  }
+
+  if @sector != sector {
+    fail Problem { message: "block {sector}.{block} isn't under sector {sector}" }
+  }
+
+  @blocks.add(address)
+  @block = address
+}
+
+// bits 32-47  expires
+fn MapParser.add_field(edit self, edit words: Words, line_number: Int) {
+  address = @block else fail words.expected("sector or block")
+  (first_bit, last_bit) = words.bit_range()
+  name = words.name("field")
+  if @issued.slots.has(name) { fail Problem { message: "{name} is given twice" } }
+  @issued.slots[name] = Slot { place: Place { address, first_bit }, bits: last_bit - first_bit + 1 }
+  @line_numbers[name] = line_number
+}
+
+// Reads `bit 48` or `bits 32-47`, and returns the first bit and the last.
+fn Words.bit_range(edit self) -> (Size, Size) {
+  if @skip("bit") {
+    bit = map_number(@peek()) else fail @expected("a bit's number")
+    @at += 1
+    return (bit, bit)
+  }
+
+  if not @skip("bits") { fail @expected("bit or bits") }
+  if number_pair(@peek(), '-') is some((first, last)) and first <= last {
+    @at += 1
+    return (first, last)
+  }
+
+  fail @expected("the first and last bits, such as 32-47")
+}
+
+// A bit's number may be larger than any number in a design. One more than it is a Size too.
+fn map_number(digits: Str) -> Size? {
+  number = try digits.to_u64()
+  if number < 1 << 56 { Size(number) } else { none }
+}
+
+fn number_pair(word: Str, separator: u8) -> (Size, Size)? {
+  (before, after) = word.cut(separator)
+  (try map_number(before), try map_number(try after))
+}
+
+// In the order of their bits, if any two fields overlap then two neighbors do.
+fn MapParser.check_overlaps(self) {
+  slots = @issued.slots.entry_list().sorted_by(entry => {
+    place = entry.value.place
+    (place.address.sector, place.address.block, place.first_bit)
+  })
+
+  for at in 1..slots.size {
+    (before, after) = (slots[at - 1].value, slots[at].value)
+    if before.place.address != after.place.address or before.end_bit() <= after.place.first_bit {
+      continue
+    }
+
+    names = [slots[at - 1].key, slots[at].key].sorted_by(name => @line_numbers[name])
+    fail Mistake { line_number: @line_numbers[names[1]], message: "{names[1]} overlaps {names[0]}" }
+  }
+}
