@@ -35,6 +35,15 @@ pub fn Terms.can_share(self, other: Terms) -> Bool {
   not @needed.has_any(other.denied) and not other.needed.has_any(@denied)
 }
 
+pub fn Terms.needs(self, right: Right) -> Bool { @needed.has(right.bit()) }
+
+pub fn Terms.denies(self, right: Right) -> Bool { @denied.has(right.bit()) }
+
+// Returns the rights that are both needed and denied. No sector can meet terms that have any.
+pub fn Terms.clashing_rights(self) -> List<Right> {
+  @needed.iter().filter(bit => @denied.has(bit)).map(bit => Right.of_bit(bit))
+}
+
 // Returns a key that's the same for terms that deny the same rights.
 pub fn Terms.denials(self) -> List<u64> { copy @denied.key() }
 
@@ -130,7 +139,8 @@ pub fn Bundle.clash(self, design: Design) -> Clash? {
   }
 }
 
-fn field_terms(design: Design) -> List<Terms> {
+// Returns what each field asks of its sector.
+pub fn field_terms(design: Design) -> List<Terms> {
   var terms = design.fields.map(field => {
     Terms { denied: rights_in(field.allowed).complement(2 * design.stations.size) }
   })

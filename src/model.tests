@@ -1,15 +1,17 @@
 // A slow, plain version that tries every way to put fields in blocks, and designs to try it on. It
-// shares only the Design type with the real code.
+// shares only the types of a design and an issued map with the real code.
 import random
 import ./design { Access, Card, Design, Field, FieldId, Transaction }
+import ./issued { IssuedMap, Slot }
+import ./layout { Address, Place }
 
 // Calls `visit` with each legal way to give every field a block. Blocks are numbered across the
 // card.
-pub fn each_legal(design: Design, visit: fn([Int])) {
+pub fn each_legal(design: Design, visit: fn([Int]), map: IssuedMap = IssuedMap {}) {
   block_count = Int(design.card.sectors) * design.card.blocks_per_sector
   for code in 0..block_count.pow(design.fields.size) {
     blocks = List.filled_by(design.fields.size, id => code / block_count.pow(id) % block_count)
-    if is_legal(design, blocks) { visit(blocks) }
+    if is_legal(design, blocks) and keeps(design, map, blocks) { visit(blocks) }
   }
 }
 
@@ -38,6 +40,47 @@ fn is_legal(design: Design, blocks: [Int]) -> Bool {
   true
 }
 
+fn keeps(design: Design, map: IssuedMap, blocks: [Int]) -> Bool {
+  for name, slot in map.slots {
+    id = design.fields.find_where(field => field.name == name) else return false
+    per_sector = design.card.blocks_per_sector
+    address = Address { sector: blocks[id] / per_sector, block: blocks[id] % per_sector }
+    if address != slot.place.address or design.fields[id].bits != slot.bits { return false }
+  }
+
+  for id, first_bit in first_bits(design, map, blocks) {
+    if first_bit + design.fields[id].bits > 8 * design.card.block_bytes { return false }
+  }
+
+  true
+}
+
+// Returns the bit that each field starts at, if they're in these blocks.
+pub fn first_bits(design: Design, map: IssuedMap, blocks: [Int]) -> List<Int> {
+  var firsts = List.filled(blocks.size, 0)
+  for block in Set.of(blocks) {
+    var next = 0, odd = List<FieldId>(), whole = List<FieldId>()
+    for id, field in design.fields {
+      if blocks[id] != block { continue }
+      if map.slots.get(field.name) is some(slot) {
+        firsts[id] = slot.place.first_bit
+        next = max(next, slot.place.first_bit + slot.bits)
+      } else if field.bits % 8 == 0 {
+        whole.push(id)
+      } else {
+        odd.push(id)
+      }
+    }
+
+    for id in if next > 0 { odd + whole } else { whole + odd } {
+      firsts[id] = if whole.has(id) { next.round_up(8) } else { next }
+      next = firsts[id] + design.fields[id].bits
+    }
+  }
+
+  firsts
+}
+
 // Returns the design that's left if only these fields go on the card.
 pub fn keep_only(design: Design, kept: [FieldId]) -> Design {
   Design {
@@ -52,10 +95,19 @@ pub fn keep_only(design: Design, kept: [FieldId]) -> Design {
   }
 }
 
-pub fn has_layout(design: Design) -> Bool {
+pub fn has_layout(design: Design, map: IssuedMap = IssuedMap {}) -> Bool {
   var found = false
-  each_legal(design, _ => { found = true })
+  each_legal(design, _ => { found = true }, map)
   found
+}
+
+// Returns true if the map's fields, and those that are tied to them, have a layout that keeps it.
+pub fn can_keep(design: Design, map: IssuedMap) -> Bool {
+  bound = List.filled_by(design.fields.size, id => FieldId(id)).filter(id => {
+    tied_to(design, id).any(other => map.slots.has(design.fields[other].name))
+  })
+
+  has_layout(keep_only(design, bound), map)
 }
 
 // Returns true if a group can't go in a block by itself, or the fields have more bits than the
@@ -160,4 +212,23 @@ pub fn small_design(seed: u64) -> Design {
   }
 
   made
+}
+
+// Returns a map with some of the design's fields, in any blocks and with gaps between them. Now and
+// then a field has another name or size, or is off the card.
+pub fn small_map(design: Design, seed: u64) -> IssuedMap {
+  var rng = random.stream(seed, 2), map = IssuedMap {}, ends = Map<Address, Int>()
+  card = design.card
+  for field in rng.sample(design.fields, rng.between(1, min(design.fields.size, 3))) {
+    sector = rng.below(card.sectors) + Int(rng.chance(0.02))
+    address = Address { sector, block: rng.below(card.blocks_per_sector) + Int(rng.chance(0.02)) }
+    first_bit = (ends.get(address) else 0) + if rng.chance(0.4) { rng.below(6) } else { 0 }
+    bits = field.bits + Int(rng.chance(0.02))
+    if first_bit + bits > 8 * card.block_bytes and rng.chance(0.9) { continue }
+    name = if rng.chance(0.02) { "old_{field.name}" } else { field.name }
+    map.slots[name] = Slot { place: Place { address, first_bit }, bits }
+    ends[address] = first_bit + bits
+  }
+
+  map
 }
