@@ -3,6 +3,7 @@ part proofs/width
 
 import ./bundles { Clash }
 import ./design { Access, Design, FieldId, StationId, Transaction }
+import ./issued { KeptFields }
 import ./layout { Layout, has_no_overlap, is_sound, keeps_groups_whole }
 
 pub type Obstacle =
@@ -22,13 +23,16 @@ pub data NoLayout {
   unplaced: List<Unplaced>,
   // The best card that the search found, which shows that the other fields do fit.
   sectors: List<UsedSector>,
+  // The fields that weren't free to move.
+  kept: KeptFields = Map(),
 }
 
 pub spec fn is_truthful(design: Design, failure: NoLayout) -> Bool {
   lists_each_field_once(design, parts(failure))
     and splits_no_group(design, parts(failure))
-    and others_fit(design, failure.sectors)
-    and every entry in failure.unplaced { is_explained(design, failure.sectors, entry) }
+    and leaves_kept_alone(failure)
+    and others_fit(design, failure.kept, failure.sectors)
+    and every entry in failure.unplaced { is_explained(design, failure, entry) }
 }
 
 // The fields of each block, and of each entry that's left out.
@@ -52,20 +56,46 @@ spec fn splits_no_group(design: Design, lists: [[FieldId]]) -> Bool {
   }
 }
 
+// No kept field is named, and on the card they share blocks and sectors just as they were issued.
+spec fn leaves_kept_alone(failure: NoLayout) -> Bool {
+  kept = failure.kept
+  blocks = failure.sectors.flat_map(sector => sector.blocks)
+  (every entry in failure.unplaced {
+    every id in entry.fields { not kept.has(id) }
+  })
+    and is_grouped(blocks.map(ids => ids.filter_map(id => kept.get(id)?.place.address)))
+    and is_grouped(failure.sectors.map(sector => {
+      contents(sector).filter_map(id => kept.get(id)?.place.address.sector)
+    }))
+}
+
+// Two items are in the same list just if they're equal.
+spec fn is_grouped<T: Exact>(lists: [[T]]) -> Bool {
+  every a, first_list in lists {
+    every first in first_list {
+      every b, second_list in lists {
+        every second in second_list { (first == second) == (a == b) }
+      }
+    }
+  }
+}
+
 // The fields that aren't named fit on the card, with no station given denied access.
-spec fn others_fit(design: Design, sectors: [UsedSector]) -> Bool {
+spec fn others_fit(design: Design, kept: KeptFields, sectors: [UsedSector]) -> Bool {
   sectors.size <= design.card.sectors and every sector in sectors {
     sector.blocks.size <= design.card.blocks_per_sector
-      and (every block in sector.blocks { width(design, block) <= 8 * design.card.block_bytes })
+      and (every block in sector.blocks {
+        bits_taken(design, kept, block) <= 8 * design.card.block_bytes
+      })
       and exposes_nothing(design, contents(sector), contents(sector))
   }
 }
 
 // The entry's fields do have to go together, and its size and its reason are true.
-spec fn is_explained(design: Design, sectors: [UsedSector], entry: Unplaced) -> Bool {
+spec fn is_explained(design: Design, failure: NoLayout, entry: Unplaced) -> Bool {
   are_tied(design, entry.fields)
     and entry.bits == width(design, entry.fields)
-    and is_in_the_way(design, sectors, entry)
+    and is_in_the_way(design, failure.kept, failure.sectors, entry)
 }
 
 spec fn are_tied(design: Design, ids: [FieldId]) -> Bool {
@@ -81,7 +111,12 @@ spec fn is_tied(design: Design, a: FieldId, b: FieldId) -> Bool {
   }
 }
 
-spec fn is_in_the_way(design: Design, sectors: [UsedSector], entry: Unplaced) -> Bool {
+spec fn is_in_the_way(
+  design: Design,
+  kept: KeptFields,
+  sectors: [UsedSector],
+  entry: Unplaced,
+) -> Bool {
   ids = entry.fields
   match entry.obstacle {
     :wider_than_block => entry.bits > 8 * design.card.block_bytes
@@ -96,7 +131,7 @@ spec fn is_in_the_way(design: Design, sectors: [UsedSector], entry: Unplaced) ->
       sectors.size == design.card.sectors
         and (any sector in sectors { may_join(design, ids, sector) })
         and every sector in sectors {
-          is_too_full(design, sector, entry.bits) or not may_join(design, ids, sector)
+          is_too_full(design, kept, sector, entry.bits) or not may_join(design, ids, sector)
         }
     }
   }
@@ -116,15 +151,27 @@ spec fn may_join(design: Design, ids: [FieldId], sector: UsedSector) -> Bool {
   exposes_nothing(design, ids, contents(sector)) and exposes_nothing(design, contents(sector), ids)
 }
 
-spec fn is_too_full(design: Design, sector: UsedSector, bits: Int) -> Bool {
-  sector.blocks.size == design.card.blocks_per_sector
-    and every block in sector.blocks { width(design, block) + bits > 8 * design.card.block_bytes }
+spec fn is_too_full(design: Design, kept: KeptFields, sector: UsedSector, bits: Int) -> Bool {
+  sector.blocks.size == design.card.blocks_per_sector and every block in sector.blocks {
+    bits_taken(design, kept, block) + bits > 8 * design.card.block_bytes
+  }
 }
 
 spec fn contents(sector: UsedSector) -> [FieldId] { sector.blocks.flat_map(ids => ids) }
 
 spec fn width(design: Design, ids: [FieldId]) -> Int {
   ids.sum(id => if id < design.fields.size { design.fields[id].bits } else { 0 })
+}
+
+// A block's new fields follow its last kept bit, so any gaps before that are taken too.
+spec fn bits_taken(design: Design, kept: KeptFields, ids: [FieldId]) -> Int {
+  kept_end(kept, ids) + width(design, ids.filter(id => not kept.has(id)))
+}
+
+spec fn kept_end(kept: KeptFields, ids: [FieldId]) -> Int {
+  last = ids.last() else return 0
+  end = if kept.get(last) is some(slot) { slot.place.first_bit + slot.bits } else { 0 }
+  max(kept_end(kept, ids[..ids.size - 1]), end)
 }
 
 // Whatever a transaction does to one of `used`, its station may do to all of `neighbors`.
@@ -161,7 +208,7 @@ pub proof fn no_false_alarm(design: Design, failure: NoLayout, entry: Unplaced, 
   require is_truthful(design, failure), failure.unplaced.has(entry), is_sound(design, layout)
   claim entry.obstacle is :no_sector_to_share | :no_room
 
-  prove is_explained(design, failure.sectors, entry)
+  prove is_explained(design, failure, entry)
   prove parts(failure).has(entry.fields)
 
   part_is_distinct(design, parts(failure), entry.fields)
@@ -207,7 +254,8 @@ pub fn NoLayout.passes_check(self, design: Design) -> Bool {
   lists = @sectors.flat_map(sector => sector.blocks) + @unplaced.map(entry => entry.fields)
   check_listed_once(design, lists)
     and check_groups(design, lists)
-    and check_fit(design, @sectors)
+    and @check_kept()
+    and check_fit(design, @kept, @sectors)
     and @check_reasons(design)
 }
 
@@ -230,13 +278,37 @@ fn check_groups(design: Design, lists: [List<FieldId>]) -> Bool {
   })
 }
 
-fn check_fit(design: Design, sectors: [UsedSector]) -> Bool {
-  claim if result { others_fit(design, sectors) }
+fn NoLayout.check_kept(self) -> Bool {
+  claim if result { leaves_kept_alone(self) }
+
+  blocks = @sectors.flat_map(sector => sector.blocks)
+  @unplaced.all(entry => entry.fields.all(id => not @kept.has(id)))
+    and check_grouped(blocks.map(ids => ids.filter_map(id => @kept.get(id)?.place.address)))
+    and check_grouped(@sectors.map(sector => {
+      sector.fields().filter_map(id => @kept.get(id)?.place.address.sector)
+    }))
+}
+
+fn check_grouped<T: Equal>(lists: [List<T>]) -> Bool {
+  claim if result { is_grouped(lists) }
+
+  for a, list in lists {
+    first = list.first() else continue
+    for b, other in lists {
+      if not other.all(item => (item == first) == (a == b)) { return false }
+    }
+  }
+
+  true
+}
+
+fn check_fit(design: Design, kept: KeptFields, sectors: [UsedSector]) -> Bool {
+  claim if result { others_fit(design, kept, sectors) }
 
   for sector in sectors {
     if sector.blocks.size > design.card.blocks_per_sector { return false }
     for block in sector.blocks {
-      if total_bits(design, block) > design.card.block_bits() { return false }
+      if block_use(design, kept, block) > design.card.block_bits() { return false }
     }
 
     ids = sector.fields()
@@ -248,14 +320,14 @@ fn check_fit(design: Design, sectors: [UsedSector]) -> Bool {
 
 fn NoLayout.check_reasons(self, design: Design) -> Bool {
   claim if result {
-    every entry in @unplaced { is_explained(design, @sectors, entry) }
+    every entry in @unplaced { is_explained(design, self, entry) }
   }
 
   grants = @sectors.map(sector => needed_access(design, sector.fields()))
   for entry in @unplaced {
     if not check_tied(design, entry.fields) { return false }
     if entry.bits != total_bits(design, entry.fields) { return false }
-    if not check_obstacle(design, @sectors, grants, entry) { return false }
+    if not check_obstacle(design, @kept, @sectors, grants, entry) { return false }
   }
 
   true
@@ -283,13 +355,14 @@ fn check_tied(design: Design, ids: [FieldId]) -> Bool {
 
 fn check_obstacle(
   design: Design,
+  kept: KeptFields,
   sectors: [UsedSector],
   grants: [Access],
   entry: Unplaced,
 ) -> Bool {
   proved require grants.size == sectors.size
     and every number, sector in sectors { is_needed(design, contents(sector), grants[number]) }
-  claim if result { is_in_the_way(design, sectors, entry) }
+  claim if result { is_in_the_way(design, kept, sectors, entry) }
 
   ids = entry.fields
   match entry.obstacle {
@@ -304,7 +377,7 @@ fn check_obstacle(
         invariant could_share == any seen in sectors[..number] { may_join(design, ids, seen) }
 
         if sector.admits(design, grants[number], ids, needed) {
-          if sector.has_room(design, entry.bits) { return false }
+          if sector.has_room(design, kept, entry.bits) { return false }
           could_share = true
         }
       }
@@ -342,17 +415,32 @@ fn UsedSector.admits(
   all_allow(design, ids, granted) and all_allow(design, @fields(), needed)
 }
 
-fn UsedSector.has_room(self, design: Design, bits: Size) -> Bool {
-  claim result or is_too_full(design, self, bits)
+fn UsedSector.has_room(self, design: Design, kept: KeptFields, bits: Size) -> Bool {
+  claim result or is_too_full(design, kept, self, bits)
 
   @blocks.size != design.card.blocks_per_sector
-    or @blocks.any(block => total_bits(design, block) + bits <= design.card.block_bits())
+    or @blocks.any(block => block_use(design, kept, block) + bits <= design.card.block_bits())
 }
 
 fn total_bits(design: Design, ids: [FieldId]) -> Int {
   claim result == width(design, ids)
 
   ids.sum(id => design.fields[id].bits)
+}
+
+fn block_use(design: Design, kept: KeptFields, ids: [FieldId]) -> Int {
+  claim result == bits_taken(design, kept, ids)
+
+  var end = 0, new_bits = 0
+  for id in ids {
+    if kept.get(id) is some(slot) {
+      end = max(end, slot.end_bit())
+    } else {
+      new_bits += design.fields[id].bits
+    }
+  }
+
+  end + new_bits
 }
 
 spec fn is_needed(design: Design, ids: [FieldId], access: Access) -> Bool {

@@ -1,4 +1,6 @@
 import ./bundles { Right }
+import ./issued { Slot }
+import ./layout { Address, Place }
 import ./parse { parse }
 
 const sample = parse("""
@@ -102,4 +104,39 @@ test "the check refuses a reason if the card has a free sector, a free block or 
   }
 
   expect not good_answer().passes_check(roomier)
+}
+
+fn NoLayout.keep(edit self, id: FieldId, sector: Size, block: Size, first_bit: Size) {
+  place = Place { address: Address { sector, block }, first_bit }
+  @kept[id] = Slot { place, bits: sample.fields[id].bits }
+}
+
+test "a gap before a kept field isn't room" {
+  var roomier = copy sample, answer = good_answer()
+  roomier.card.block_bytes = 2
+  roomier.fields[3].bits = 17
+  answer.unplaced[0].bits = 17
+  answer.keep(0, 0, 0, 7)
+  answer.keep(2, 0, 1, 7)
+  expect not answer.passes_check(roomier)
+  answer.keep(2, 0, 1, 8)
+  expect answer.passes_check(roomier)
+}
+
+type KeptFault = named | split_block | merged_blocks | merged_sectors | new_field_in_gap
+
+test "the check refuses a card that doesn't leave the kept fields as they were" {
+  var answer = good_answer()
+  answer.keep(0, 0, 1, 1)
+  answer.keep(2, 0, 0, 0)
+  expect answer.passes_check(sample)
+  match each(KeptFault.all) {
+    :named => answer.keep(6, 0, 2, 0)
+    :split_block => answer.keep(2, 0, 1, 0)
+    :merged_blocks => answer.keep(1, 0, 2, 0)
+    :merged_sectors => answer.keep(2, 1, 0, 0)
+    :new_field_in_gap => answer.keep(0, 0, 1, 3)
+  }
+
+  expect not answer.passes_check(sample)
 }
