@@ -3,6 +3,8 @@
 import bitset { BitSet }
 import graph
 import ./design { Access, Design, FieldId, StationId }
+import ./issued { KeptFields }
+import ./layout { Address }
 
 pub type BundleId = Size
 
@@ -75,7 +77,10 @@ pub data Use {
 
 pub data Bundle {
   fields: List<FieldId> = [],
+  // With kept fields, this includes the gaps before them, which no other field may use.
   bits: Size = 0,
+  // The block that it has on the issued cards, if it has a kept field. It's never moved.
+  kept_at: Address? = none,
   terms: Terms = Terms {},
   uses: List<Use> = [],
   // The sum, over its fields, of the taps that read or write each one.
@@ -88,10 +93,10 @@ pub fn Bundle.usage_per_bit(self) -> F64 { F64(@usage) / F64(@bits) }
 pub data Clash { right: Right, needed_for: FieldId, denied_for: FieldId }
 
 // Returns the bundles in the order of their first fields. Groups that have a field in common end up
-// in one bundle.
-pub fn bundle_fields(design: Design) -> List<Bundle> {
+// in one bundle, and so do the kept fields of one block.
+pub fn bundle_fields(design: Design, kept: KeptFields = Map()) -> List<Bundle> {
   var ties = graph.UnionFind.new()
-  for group in design.groups {
+  for group in design.groups + kept.keys().group_by(id => kept[id].place.address).values() {
     for id in group { _ = ties.union(group[0], id) }
   }
 
@@ -99,8 +104,16 @@ pub fn bundle_fields(design: Design) -> List<Bundle> {
   for id, terms in field_terms(design) {
     edit bundle = by_root.get_or_insert(ties.find(id), Bundle {})
     bundle.fields.push(id)
-    bundle.bits += design.fields[id].bits
     bundle.terms.add(terms)
+    if kept.get(id) is some(slot) {
+      bundle.kept_at = slot.place.address
+    } else {
+      bundle.bits += design.fields[id].bits
+    }
+  }
+
+  for _, edit bundle in by_root {
+    bundle.bits += bundle.fields.filter_map(id => kept.get(id)?.end_bit()).max() else 0
   }
 
   for number, transaction in design.transactions {

@@ -1,7 +1,7 @@
 // The map of the cards that are already issued. It goes by names, since its fields and stations
 // needn't be in today's design.
 import ./design { Card, Design, FieldId }
-import ./layout { Address, Place }
+import ./layout { Address, Layout, Place }
 
 // The bits that a field has on the issued cards.
 pub data Slot { place: Place, bits: Size }
@@ -39,4 +39,43 @@ pub fn IssuedMap.end_of(self, address: Address) -> Int {
   }
 
   end
+}
+
+// Every field of the map is at exactly the bits that it had. Every other field is in another block,
+// or after the last kept bit of its own.
+pub spec fn keeps(design: Design, issued: IssuedMap, layout: Layout) -> Bool {
+  layout.places.size == design.fields.size
+    and (every name, _ in issued.slots {
+      any field in design.fields { field.name == name }
+    })
+    and every id, field in design.fields {
+      if issued.slots.get(field.name) is some(slot) {
+        layout.places[id] == slot.place and field.bits == slot.bits
+      } else {
+        follows_kept_bits(issued, layout.places[id])
+      }
+    }
+}
+
+spec fn follows_kept_bits(issued: IssuedMap, place: Place) -> Bool {
+  every _, slot in issued.slots {
+    slot.place.address != place.address or slot.place.first_bit + slot.bits <= place.first_bit
+  }
+}
+
+pub fn IssuedMap.is_kept_by(self, design: Design, layout: Layout) -> Bool {
+  claim if result { keeps(design, self, layout) }
+
+  if layout.places.size != design.fields.size { return false }
+  for id, field in design.fields {
+    place = layout.places[id]
+    if @slots.get(field.name) is some(slot) {
+      if place != slot.place or field.bits != slot.bits { return false }
+    } else if place.first_bit < @end_of(place.address) {
+      return false
+    }
+  }
+
+  names = Set.of(design.fields.map(field => field.name))
+  @slots.all((name, _) => names.has(name))
 }

@@ -138,14 +138,14 @@ pub fn loss(design: Design, left_out: [FieldId]) -> (Int, Int) {
 }
 
 // Returns the least loss that lets the rest go on the card, with each group whole or not at all.
-pub fn least_loss(design: Design) -> (Int, Int) {
+pub fn least_loss(design: Design, map: IssuedMap = IssuedMap {}) -> (Int, Int) {
   ids = List.filled_by(design.fields.size, id => FieldId(id))
   var least = loss(design, ids)
   for choice in 0..1 << ids.size {
     kept = ids.filter(id => (choice >> id) % 2 == 1)
     lost = loss(design, ids.filter(id => not kept.has(id)))
     is_whole = design.groups.all(group => group.all(id => kept.has(id) == kept.has(group[0])))
-    if lost < least and is_whole and has_layout(keep_only(design, kept)) { least = lost }
+    if lost < least and is_whole and has_layout(keep_only(design, kept), map) { least = lost }
   }
 
   least

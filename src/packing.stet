@@ -40,10 +40,17 @@ pub type Packing {
   pub readonly blocks_used: Int = 0,
 }
 
-// Each bundle has to fit in an empty card.
+// Each bundle has to fit in an empty card, and the kept ones have to fit where they are. Those are
+// put down here, in sectors and blocks that are numbered from 0 whatever the issued cards call
+// them.
 pub fn Packing.new(card: Card, bundles: [Bundle], transaction_count: Size) -> Packing {
   var packed = Packing { card, bundles, transaction_count, homes: List.filled(bundles.size, none) }
   packed.reach(Address { sector: 0, block: 0 })
+  kept = packed.left_out().filter(id => bundles[id].kept_at is not none)
+  for sector, ids in kept.group_by(id => bundles[id].kept_at?.sector).values() {
+    for block, id in ids { packed.put(id, Address { sector, block }) }
+  }
+
   packed
 }
 

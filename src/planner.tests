@@ -1,6 +1,6 @@
 import random
 import ./model
-import ./parse { parse }
+import ./parse { parse, parse_map }
 import ./tap { Tap }
 
 fn plan(text: Str) -> Layout { lay_out(parse(text), search.default_effort) }
@@ -107,4 +107,76 @@ test "the more common tap gets its fields in one block" {
     transaction pay at desk taps {pay} read member owed
     """)
   expect planned.address(0) == planned.address(partner)
+}
+
+// Returns each field's sector, block and first bit.
+fn places_keeping(design: Str, map: Str) -> List<(Size, Size, Size)> {
+  issued = parse_map("Card map\n{map}") else panic("it's a map")
+  lay_out(parse(design), search.default_effort, issued).places
+    .map(place => { (place.address.sector, place.address.block, place.first_bit) })
+}
+
+test "new fields follow the last kept bit, with whole bytes last and on a byte" {
+  design = """
+    card 1 sector 1 block 8 bytes
+    field a 1 byte
+    field b 3 bits
+    field kept 2 bits
+    field c 2 bytes
+    field d 4 bits
+    """
+  places = places_keeping(design, "sector 0 read: x write: x\nblock 0.0 bits 16-17 kept")
+  expect places.map(place => place.2) == [32, 18, 16, 40, 21]
+}
+
+test "new sectors and blocks take the lowest unused numbers, on a card of any size" {
+  design = """
+    card 4294967295 sectors 4294967295 blocks 1 byte
+    station a
+    station b
+    station c
+    field a1 1 byte write a
+    field b1 1 byte write b
+    field a2 1 byte write a
+    field c1 1 byte write c
+    field a3 1 byte write a
+    field far 1 bit
+    transaction ta at a taps 1 write a1 a2 a3
+    transaction tb at b taps 1 write b1
+    transaction tc at c taps 1 write c1
+    """
+  map = """
+    sector 0 read: a write: a
+    sector 1 read: a write: a
+      block 1.1 bits 0-7 a2
+    sector 4294967294 read: a write: a
+      block 4294967294.4294967294 bit 7 far
+    """
+  expect places_keeping(design, map)
+    == [(1, 0, 0), (0, 0, 0), (1, 1, 0), (2, 0, 0), (1, 2, 0), (4294967294, 4294967294, 7)]
+}
+
+test "around a kept map, a small design gets the best answer that trying every way finds" (
+  seed: u64,
+) {
+  small = model.small_design(seed)
+  map = model.small_map(small, seed)
+  if not model.can_keep(small, map) { return }
+  var costs = List<(Int, Int, Int)>()
+  model.each_legal(small, blocks => costs.push(model.cost(small, blocks)), map)
+  planned = lay_out(small, search.default_effort, map) catch failure {
+    expect costs.is_empty()
+    named = failure.unplaced.flat_map(entry => entry.fields)
+    others = List.filled_by(small.fields.size, id => FieldId(id)).filter(id => not named.has(id))
+    expect model.has_layout(model.keep_only(small, others), map)
+    expect model.loss(small, named) == model.least_loss(small, map)
+    return
+  }
+
+  blocks = planned.places.map(place => {
+    place.address.sector * small.card.blocks_per_sector + place.address.block
+  })
+
+  expect model.cost(small, blocks) == costs.min()
+  expect planned.places.map(place => Int(place.first_bit)) == model.first_bits(small, map, blocks)
 }

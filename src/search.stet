@@ -63,15 +63,21 @@ fn search_from(take start: Packing, priority: Priority, effort: Effort) -> Packi
 // Returns how many times a search may move a bundle. More bundles need more moves, but a larger
 // design makes each move slower, so the second limit holds the time about level.
 fn move_budget(start: Packing, aim: Aim, effort: Effort) -> Int {
-  if start.bundles.is_empty() { return 0 }
-  effort * min(1000 * start.bundles.size, 300_000_000 / move_cost(start, aim))
+  movable_count = start.bundles.count(bundle => bundle.kept_at is none)
+  if movable_count == 0 { return 0 }
+  effort * min(1000 * movable_count, 300_000_000 / move_cost(start, aim))
 }
 
 // Estimates the work of one move, in looks at a block. The weights come from timing it.
 fn move_cost(packed: Packing, aim: Aim) -> Int {
   // Some steps lift a transaction's bundles, so one that most transactions use is moved far more
   // often than the average would suggest.
-  counts = packed.bundles.map(bundle => 1 + bundle.uses.size)
+  counts = packed.bundles.filter_map(bundle => if bundle.kept_at is none {
+    1 + bundle.uses.size
+  } else {
+    none
+  })
+
   uses = max(counts.sum() / counts.size, counts.sum(count => count * count) / counts.sum() / 8)
   choosing_a_spot = packed.blocks_used * if aim is :short_taps { uses } else { 1 }
   recounting = 64 + 8 * uses

@@ -19,6 +19,9 @@ pub type Shuffle {
   old_homes: List<Address?> = [],
   pub readonly is_lifted: List<Bool>,
   candidates: List<BundleId> = [],
+  // The bundles that may be lifted, since they aren't kept.
+  movable: List<BundleId>,
+  is_movable: List<Bool>,
   // The bundles that each transaction uses.
   used_by: List<List<BundleId>>,
 }
@@ -30,7 +33,9 @@ pub fn Shuffle.new(take packed: Packing, take rng: random.Rng) -> Shuffle {
     for use in bundle.uses { used_by[use.transaction].push(id) }
   }
 
-  Shuffle { packed, rng, is_lifted, used_by }
+  is_movable = packed.bundles.map(bundle => bundle.kept_at is none)
+  movable = List.filled_by(is_movable.size, id => BundleId(id)).filter(id => is_movable[id])
+  Shuffle { packed, rng, is_lifted, movable, is_movable, used_by }
 }
 
 // Starts a step with a few bundles and their neighbors, and some of those that are waiting for a
@@ -41,7 +46,7 @@ pub fn Shuffle.lift(edit self, waiting: [BundleId]) {
   @candidates.extend(waiting)
   @choose_from_candidates()
   for _ in 0..@rng.between(1, 3) {
-    @add_neighbors(@rng.below(@packed.bundles.size))
+    @add_neighbors(@movable[@rng.below(@movable.size)])
     @choose_from_candidates()
   }
 
@@ -70,6 +75,7 @@ fn Shuffle.add_neighbors(edit self, id: BundleId) {
 }
 
 fn Shuffle.choose_from_candidates(edit self) {
+  if @movable.size < @is_movable.size { @candidates.retain(id => @is_movable[id]) }
   count = if @rng.chance(0.2) { @candidates.size } else { min(@candidates.size, handful) }
   for _ in 0..count {
     id = @candidates.swap_remove(@rng.below(@candidates.size))
