@@ -36,7 +36,8 @@ pub fn find(design: Design, issued: IssuedMap) -> List<Conflict> {
     by_block = bundle.fields.filter(id => kept.has(id)).group_by(id => kept[id].place.address)
     if by_block.size > 1 { conflicts.push(:split(bundle.fields)) }
     for address, ids in by_block {
-      sectors.get_or_insert(address.sector, Set()).extend(ids + new_fields)
+      sectors.get_or_insert(address.sector, Set()).extend(ids)
+      sectors[address.sector].extend(new_fields)
       if new_fields.is_empty() { continue }
       edit addition =
         additions.get_or_insert(address, Overflow { address, new_fields: [], tied_to: [] })

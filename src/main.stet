@@ -1,10 +1,12 @@
-// cardmap [FILE]
+// cardmap [--keep MAP] [FILE]
 //
 // Reads a member card's design, and prints a card map and each station's read and write list.
 import cli
 import io
 import system
-import ./parse { parse }
+import ./conflict
+import ./issued { IssuedMap }
+import ./parse { Mistake, parse, parse_map }
 import ./planner
 import ./report
 import ./search
@@ -13,9 +15,10 @@ import ./search
 data Options {
   file: cli.FileOrDash?,  // the design, which is read from standard input if there's no file
   effort: search.Effort = search.default_effort,  // how long to search
+  keep: cli.File?,  // what was printed for cards that are already issued, whose fields mustn't move
 }
 
-Options is cli.Cli { file as "FILE", effort as "--effort N" }
+Options is cli.Cli { file as "FILE", effort as "--effort N", keep as "--keep MAP" }
 
 // Exit codes.
 const no_layout = 1
@@ -27,9 +30,18 @@ fn read_text(file: cli.FileOrDash?) -> Text {
   io.reader_or_stdin(file?.path()).read_all().utf8_lossy()
 }
 
+type NoCardMap {}
+
+fn read_map(file: cli.File) -> IssuedMap {
+  parse_map(io.reader(file.path()).read_all().utf8_lossy()) else fail NoCardMap {}
+}
+
 fn main() -> u8 {
   // If no layout is found, the command says so, exits with 1 and prints no map.
-  claim after planner.lay_out(_, _) failed _ { report.of_failure called and io.print_error called }
+  claim after planner.lay_out(_, _, _) failed _ {
+    report.of_failure called and io.print_error called
+  }
+
   claim if planner.lay_out failed _ { result == 1 }
   claim before io.with_stdout(_) { planner.lay_out returned _ }
   claim never uses Stdout except [io.with_stdout, cli.read, cli.report]
@@ -41,7 +53,28 @@ fn main() -> u8 {
     return io.report(bad_input, "cardmap: line {mistake.line_number}: {message}")
   }
 
-  layout = planner.lay_out(design, options.effort) catch failure {
+  var issued: IssuedMap? = none
+  if options.keep is some(file) {
+    map = read_map(file) catch e {
+      return io.report(bad_input, match e {
+        io.Error(error) => "cardmap: {system.unquoted_line(error.unquoted())}"
+        NoCardMap(_) => "cardmap: {file}: there's no card map in it"
+        Mistake(mistake) => {
+          "cardmap: {file}: line {mistake.line_number}: {system.unquoted_line(mistake.message)}"
+        }
+      })
+    }
+
+    conflicts = conflict.find(design, map)
+    if not conflicts.is_empty() {
+      io.print_error("cardmap: {report.of_conflicts(design, map, conflicts)}")
+      return no_layout
+    }
+
+    issued = map
+  }
+
+  layout = planner.lay_out(design, options.effort, issued else IssuedMap {}) catch failure {
     io.print_error("cardmap: {report.of_failure(design, failure)}")
     return no_layout
   }

@@ -268,3 +268,122 @@ test "a transaction may write only some of a together line's fields" with scenar
     expect run_command("", input: input) == CommandResult { stdout }
   })
 }
+
+fn run_keeping(map: Str, input: Str) -> CommandResult {
+  scenarios.write_file("issued.map", map)
+  run_command("--keep issued.map", input: input)
+}
+
+fn cocoa_map() -> Text { run_command("", input: cocoa.utf8_lossy()).stdout }
+
+test "a map that can't be read or has a mistake exits with 2, and is named" with scenarios {
+  input = cocoa.utf8_lossy()
+  with_tool(() => {
+    for (ran, message) in [
+      (run_command("--keep issued.map", input: input), "no such file or folder"),
+      (run_keeping(input, input), "there's no card map in it"),
+      (
+        run_keeping(cocoa_map().replace("32-47", "31-46"), input),
+        "line 4: expires overlaps member_id",
+      ),
+    ] {
+      expect ran == CommandResult { exit_code: 2, stderr: "cardmap: issued.map: {message}\n" }
+    }
+  })
+}
+
+fn refusal(problems: [Str]) -> CommandResult {
+  heading = "the design doesn't suit the issued cards. Found {problems.size.with_noun("problem")}:"
+  stderr = "cardmap: {heading}\n  {problems.join("\n  ")}\nNo layout keeps this map.\n"
+  CommandResult { exit_code: 1, stderr }
+}
+
+test "a courier can't be given the phone, which shares a sector with the name" with scenarios {
+  input = cocoa.utf8_lossy()
+      .replace("station cashier", "station cashier\nstation courier")
+      .replace(" 6 bytes  read cashier", " 6 bytes  read cashier courier")
+    + "transaction call at courier taps 2 read phone\n"
+  problem =
+    "name phone: have to share sector 1, but courier has to read phone and may not read name"
+  with_tool(() => { expect run_keeping(cocoa_map(), input) == refusal([problem]) })
+}
+
+test "a kept field can't be dropped from the design" with scenarios {
+  input = cocoa.utf8_lossy().replace("field phone", "#").replace("name phone", "name")
+  problem = "phone: is on the issued cards but not in the design."
+    + " A retired field stays declared, with its permissions and no transaction"
+  with_tool(() => { expect run_keeping(cocoa_map(), input) == refusal([problem]) })
+}
+
+test "every problem with a map gets a line" with scenarios {
+  map = """
+    Card map
+      sector 0  read: scale  write: scale
+        block 0.0  bits 0-7  sacks
+        block 0.1  bits 4-11  grams
+        block 0.2  bit 0  is_wet
+      sector 1  read: lab  write: lab
+        block 1.0  bits 0-3  grade
+    """
+  input = """
+    card 2 sectors 2 blocks 2 bytes
+    station scale
+    station lab
+    field sacks 9 bits write scale
+    field grams 8 bits write scale
+    field is_wet 1 bit write scale
+    field grade 4 bits write lab
+    field tare 5 bits write scale
+    field moisture 2 bits read lab write scale
+    together sacks is_wet
+    together grams tare
+    together grade moisture
+    transaction judge at lab taps 1 write grade
+    """
+  expected = refusal([
+    "sacks: has 8 bits on the issued cards, but 9 in the design",
+    "is_wet: lies outside the design's card, at bit 0 of block 0.2",
+    "sacks is_wet: must change together, but the issued cards have sacks in block 0.0, is_wet in block 0.2",
+    "tare: must change together with grams, but block 0.1 has no room for 5 more bits after bit 11",
+    "grade moisture: have to share sector 1, but lab has to write grade and may not write moisture",
+  ])
+  with_tool(() => { expect run_keeping(map, input) == expected })
+}
+
+const weighed_map = """
+  Card map
+    sector 0  read: scale  write: scale
+      block 0.0  bits 0-23   grams
+                 bits 24-33  sacks
+
+  """
+
+test "only a new field is named, though the kept ones are used less" with scenarios {
+  input = """
+    card 1 sector 1 block 8 bytes
+    station scale
+    field grams 3 bytes write scale
+    field sacks 10 bits write scale
+    field member 4 bytes read scale
+    transaction weigh at scale taps 40 read member
+    """
+  entry = "member: no block with the right access has room left for 32 bits"
+  with_tool(() => {
+    expect run_keeping(weighed_map, input) == failure_with(entry, no_layout_exists)
+  })
+}
+
+test "a map's gaps aren't room, and don't make a failure final" with scenarios {
+  input = """
+    card 1 sector 1 block 8 bytes
+    station scale
+    field grams 3 bytes write scale
+    field sacks 10 bits write scale
+    field day 1 byte read scale
+    """
+  entry = "day: no block with the right access has room left for 8 bits"
+  map = weighed_map.replace("24-33", "47-56")
+  with_tool(() => {
+    expect run_keeping(map, input) == failure_with(entry, may_still_exist)
+  })
+}

@@ -1,7 +1,10 @@
 // The text that the command prints: the card map and the stations' lists, or what wasn't placed.
 import unicode
+import ./bundles { Right }
+import ./conflict { Conflict, Exposure, Overflow }
 import ./design { Access, Design, FieldId, StationId, Transaction }
 import ./failure { NoLayout, Unplaced, has_no_layout, is_truthful }
+import ./issued { IssuedMap }
 import ./layout { Address, Layout, is_sound }
 import ./tap { Tap }
 
@@ -40,7 +43,7 @@ fn Report.add_map(edit self) {
       for index, id in @fields_in(address) {
         first = @layout.places[id].first_bit
         field = @design.fields[id]
-        bits = if field.bits == 1 { "bit {first}" } else { "bits {first}-{first + field.bits - 1}" }
+        bits = bit_range(first, field.bits)
         rows.push([if index == 0 { block_name(address) } else { "" }, bits, field.name])
       }
     }
@@ -120,6 +123,10 @@ fn Report.add_table(edit self, rows: [List<Text>]) {
 
 fn block_name(address: Address) -> Text { "block {address.sector}.{address.block}" }
 
+fn bit_range(first: Int, count: Int) -> Text {
+  if count == 1 { "bit {first}" } else { "bits {first}-{first + count - 1}" }
+}
+
 fn field_names(design: Design, ids: [FieldId]) -> Text {
   ids.map(id => design.fields[id].name).join(" ")
 }
@@ -159,12 +166,65 @@ fn reason(design: Design, unplaced: Unplaced) -> Text {
   match unplaced.obstacle {
     :wider_than_block => "{size} can't fit in a block of {design.card.block_bits().with_commas()}"
     :clash(clash) => {
-      station = design.stations[clash.right.station]
-      action = clash.right.action.name
-      "must change together, but {station} has to {action} {design.fields[clash.needed_for].name}"
-        + " and may not {action} {design.fields[clash.denied_for].name}"
+      "must change together, but {denial(design, clash.right, [clash.needed_for], [clash.denied_for])}"
     }
     :no_sector_to_share => "no sector is free, and sharing one would give a station denied access"
     :no_room => "no block with the right access has room left for {size}"
   }
+}
+
+fn denial(design: Design, right: Right, needed_for: [FieldId], denied_for: [FieldId]) -> Text {
+  action = right.action.name
+  "{design.stations[right.station]} has to {action} {field_names(design, needed_for)}"
+    + " and may not {action} {field_names(design, denied_for)}"
+}
+
+pub fn of_conflicts(design: Design, issued: IssuedMap, conflicts: [Conflict]) -> Text {
+  var text =
+    "the design doesn't suit the issued cards. Found {conflicts.size.with_noun("problem")}:"
+  for conflict in conflicts { text.add("\n  {conflict_line(design, issued, conflict)}") }
+  "{text}\nNo layout keeps this map."
+}
+
+fn conflict_line(design: Design, issued: IssuedMap, conflict: Conflict) -> Text {
+  match conflict {
+    :missing(name) => {
+      "{name}: is on the issued cards but not in the design."
+        + " A retired field stays declared, with its permissions and no transaction"
+    }
+    :resized(id) => {
+      field = design.fields[id]
+      issued_bits = Int(issued.slots[field.name].bits).with_noun("bit")
+      "{field.name}: has {issued_bits} on the issued cards, but {Int(field.bits).with_commas()} in the design"
+    }
+    :off_card(name) => {
+      slot = issued.slots[name]
+      bits = bit_range(slot.place.first_bit, slot.bits)
+      "{name}: lies outside the design's card, at {bits} of {block_name(slot.place.address)}"
+    }
+    :split(ids) => {
+      places = ids.filter_map(id => {
+        name = design.fields[id].name
+        issued.slots.get(name).map(slot => "{name} in {block_name(slot.place.address)}")
+      })
+
+      "{field_names(design, ids)}: must change together, but the issued cards have {places.join(", ")}"
+    }
+    :overflow(overflow) => overflow_line(design, issued, overflow)
+    :exposure(exposure) => exposure_line(design, exposure)
+  }
+}
+
+fn overflow_line(design: Design, issued: IssuedMap, overflow: Overflow) -> Text {
+  bits = overflow.new_fields.sum(id => design.fields[id].bits)
+  "{field_names(design, overflow.new_fields.sorted())}:"
+    + " must change together with {field_names(design, overflow.tied_to.sorted())},"
+    + " but {block_name(overflow.address)} has no room for {bits.with_noun("more bit")}"
+    + " after bit {issued.end_of(overflow.address) - 1}"
+}
+
+fn exposure_line(design: Design, exposure: Exposure) -> Text {
+  ids = (exposure.needed_for + exposure.denied_for).sorted()
+  why = denial(design, exposure.right, exposure.needed_for, exposure.denied_for)
+  "{field_names(design, ids)}: have to share sector {exposure.sector}, but {why}"
 }
