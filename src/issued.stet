@@ -1,6 +1,6 @@
 // The map of the cards that are already issued. It goes by names, since its fields and stations
 // needn't be in today's design.
-import ./design { Card, Design, FieldId }
+import ./design { Access, Card, Design, FieldId }
 import ./layout { Address, Layout, Place }
 
 // The bits that a field has on the issued cards.
@@ -15,6 +15,13 @@ pub fn Slot.is_on(self, card: Card) -> Bool {
 }
 
 pub data Grant { readers: Set<Text>, writers: Set<Text> }
+
+pub fn Grant.of(design: Design, access: Access) -> Grant {
+  Grant {
+    readers: Set.of(access.readers.map(id => design.stations[id])),
+    writers: Set.of(access.writers.map(id => design.stations[id])),
+  }
+}
 
 // An empty map keeps nothing, as when no cards have been issued.
 pub data IssuedMap { slots: Map<Text, Slot> = Map(), grants: Map<Size, Grant> = Map() }

@@ -79,7 +79,7 @@ fn main() -> u8 {
     return no_layout
   }
 
-  io.with_stdout(add => add(report.of_layout(design, layout))) catch e {
+  io.with_stdout(add => add(report.of_layout(design, layout, issued))) catch e {
     return io.report(output_lost, "cardmap: the output is incomplete: {e}")
   }
 

@@ -4,13 +4,14 @@ import ./bundles { Right }
 import ./conflict { Conflict, Exposure, Overflow }
 import ./design { Access, Design, FieldId, StationId, Transaction }
 import ./failure { NoLayout, Unplaced, has_no_layout, is_truthful }
-import ./issued { IssuedMap }
+import ./issued { Grant, IssuedMap, keeps }
 import ./layout { Address, Layout, is_sound }
 import ./tap { Tap }
 
-pub fn of_layout(design: Design, layout: Layout) -> Text {
+pub fn of_layout(design: Design, layout: Layout, issued: IssuedMap? = none) -> Text {
   // No map is printed for a layout that breaks a rule.
   proved require is_sound(design, layout)
+  proved require if issued is some(map) { keeps(design, map, layout) }
 
   var contents = Map<Address, List<FieldId>>()
   for id, place in layout.places { contents.get_or_insert(place.address, []).push(id) }
@@ -18,6 +19,7 @@ pub fn of_layout(design: Design, layout: Layout) -> Text {
 
   var report = Report { design, layout, contents }
   report.add_map()
+  if issued is some(map) { report.add_changes(map) }
   for station in 0..design.stations.size { report.add_station(station) }
   report.add_totals()
   report.text
@@ -35,9 +37,7 @@ fn Report.add_map(edit self) {
   @text.add("Card map\n")
   blocks = @contents.keys().sorted_by(address => address.block).group_by(address => address.sector)
   for sector in @layout.grants.keys().sorted() {
-    grant = @layout.grants[sector]
-    @text.add("  sector {sector}  read: {station_names(@design, grant.readers)}")
-    @text.add("  write: {station_names(@design, grant.writers)}\n")
+    @text.add("  {@sector_line(sector)}\n")
     var rows = List<List<Text>>()
     for address in blocks.get(sector) else panic("a sector on the map has a field") {
       for index, id in @fields_in(address) {
@@ -50,6 +50,32 @@ fn Report.add_map(edit self) {
 
     @add_table(rows)
   }
+}
+
+fn Report.sector_line(self, sector: Size) -> Text {
+  grant = @layout.grants[sector]
+  "sector {sector}  read: {station_names(@design, grant.readers)}"
+    + "  write: {station_names(@design, grant.writers)}"
+}
+
+fn Report.add_changes(edit self, issued: IssuedMap) {
+  var lines = List<Text>()
+  for sector in @layout.grants.keys().sorted() {
+    if issued.grants.get(sector) != Grant.of(@design, @layout.grants[sector]) {
+      lines.push("grant  {@sector_line(sector)}")
+    }
+  }
+
+  for address in @contents.keys().sorted_by(address => (address.sector, address.block)) {
+    added = @fields_in(address).filter(id => not issued.slots.has(@design.fields[id].name))
+    if not added.is_empty() {
+      lines.push("add    {block_name(address)}  {field_names(@design, added)}")
+    }
+  }
+
+  if lines.is_empty() { lines.push("none") }
+  @text.add("\nChanges to issued cards\n")
+  for line in lines { @text.add("  {line}\n") }
 }
 
 fn Report.add_station(edit self, station: StationId) {
