@@ -19,6 +19,8 @@ pub data Printed {
   // Each is (sector, action, station).
   rights: Set<(Text, Text, Text)> = Set(),
   slots: Map<Text, Slot> = Map(),
+  // The lines under "Changes to issued cards".
+  changes: List<Text> = [],
   stations: List<Text> = [],
   // By the transaction's name.
   listings: Map<Text, Listing> = Map(),
@@ -32,7 +34,14 @@ pub fn Printed.parse(text: Str) -> Printed {
   (map, some(lists)) = text.cut_text("\n\n") else panic("expected a map and then the lists")
   var printed = Printed {}
   printed.read_map(map)
-  printed.read_lists(lists)
+  if lists.strip_prefix("Changes to issued cards\n") is some(rest) {
+    (changes, some(others)) = rest.cut_text("\n\n") else panic("expected lists after the changes")
+    printed.changes = changes.lines().map(line => copy line)
+    printed.read_lists(others)
+  } else {
+    printed.read_lists(lists)
+  }
+
   printed
 }
 

@@ -1,8 +1,10 @@
 // These tests go by the printed text alone, as a station's programmer would, and use it on a
 // simulated card.
+import random
+import ./conflict
 import ./design { Card }
 import ./model
-import ./parse { parse }
+import ./parse { parse, parse_map }
 import ./planner
 import ./printed { Printed, Step, number, sector_of }
 import ./samples
@@ -16,11 +18,58 @@ fn sample(seed: u64) -> (Design, Design) {
   (meant, parse(samples.text_of(meant, seed)))
 }
 
-// Returns a design as it was meant and what's printed for it, if it has a layout.
+// Returns a design as it was meant and what's printed for it, if it has a layout. That's tried both
+// on new cards and on last season's.
 fn print_sample(seed: u64) -> (Design, Printed)? {
   (meant, given) = sample(seed)
-  planned = planner.lay_out(given, 1) catch _ { return none }
-  (meant, Printed.parse(of_layout(given, planned)))
+  old_output = if each(false, true) {
+    try print_layout(last_season(given, seed), none)
+  } else {
+    none
+  }
+
+  (meant, Printed.parse(try print_layout(given, old_output)))
+}
+
+// Returns the design without some of its fields and transactions.
+fn last_season(design: Design, seed: u64) -> Design {
+  var rng = random.stream(seed, 3)
+  ids = List.filled_by(design.fields.size, id => FieldId(id)).filter(_ => rng.chance(0.6))
+  model.keep_only(
+    Design { ..design, transactions: design.transactions.filter(_ => rng.chance(0.8)) },
+    ids,
+  )
+}
+
+fn print_layout(design: Design, old_output: Str?) -> Text? {
+  issued = old_output.map(text => (parse_map(text) catch _ { none }) else panic("it reads back"))
+  if issued is some(map) and not conflict.find(design, map).is_empty() { return none }
+  planned = planner.lay_out(design, 1, issued else IssuedMap {}) catch _ { return none }
+  of_layout(design, planned, issued)
+}
+
+test "last season's fields are printed where they were, and each change is listed" (seed: u64) {
+  (meant, given) = sample(seed)
+  old_output = print_layout(last_season(given, seed), none) else return
+  output = print_layout(given, old_output) else return
+  (before, after) = (Printed.parse(old_output), Printed.parse(output))
+  for name, slot in before.slots { expect after.slot(name) == slot }
+
+  var changes = List<Text>()
+  for line in output.lines().filter(line => line.starts_with("  sector ")) {
+    if not old_output.lines().has(line) { changes.push("  grant{line}") }
+  }
+
+  for block, names in after.slots.keys().group_by(name => after.slot(name).block) {
+    added = names.filter(name => not before.slots.has(name))
+    if not added.is_empty() { changes.push("  add    block {block}  {added.join(" ")}") }
+  }
+
+  if changes.is_empty() { changes.push("  none") }
+  expect after.changes == changes and after.slots.size == meant.fields.size
+
+  // The output serves as the next map.
+  expect print_layout(given, output) == output.replace(changes.join("\n"), "  none")
 }
 
 test "the printed map gives each field its own bits, and no station a denied right" (seed: u64) {
