@@ -2,8 +2,9 @@
 // since a kept field decides the block of every field that's tied to it.
 import ./bundles { Clash, Right, Terms, bundle_fields, field_terms }
 import ./design { Design, FieldId }
-import ./issued { IssuedMap, KeptFields }
-import ./layout { Address }
+import ./failure { block_holds_its_fields, check_clash, total_bits }
+import ./issued { IssuedMap, keeps }
+import ./layout { Address, Layout, is_sound }
 
 pub type Conflict =
   | missing(name: Text)
@@ -25,7 +26,27 @@ pub data Exposure {
   denied_for: List<FieldId>,
 }
 
+pub spec fn cannot_be_kept(design: Design, issued: IssuedMap) -> Bool {
+  every layout: Layout { not is_allowed(design, issued, layout) }
+}
+
+spec fn is_allowed(design: Design, issued: IssuedMap, layout: Layout) -> Bool {
+  is_sound(design, layout) and keeps(design, issued, layout)
+}
+
 pub fn find(design: Design, issued: IssuedMap) -> List<Conflict> {
+  claim result.is_empty() or cannot_be_kept(design, issued)
+
+  // One real conflict rules out every layout, and checking them all would be slow on a large card.
+  conflicts = propose(design, issued)
+  if conflicts.first() is some(first) and not first.passes_check(design, issued) {
+    panic("a conflict with the map isn't real")
+  }
+
+  conflicts
+}
+
+fn propose(design: Design, issued: IssuedMap) -> List<Conflict> {
   var conflicts = field_conflicts(design, issued)
   kept = issued.kept_fields(design)
 
@@ -86,4 +107,104 @@ fn exposures(terms: [Terms], sector: Size, ids: [FieldId]) -> List<Conflict> {
     needed_for: ids.filter(id => terms[id].needs(right)),
     denied_for: ids.filter(id => terms[id].denies(right)),
   }))
+}
+
+fn Conflict.passes_check(self, design: Design, issued: IssuedMap) -> Bool {
+  claim if result { cannot_be_kept(design, issued) }
+
+  match self {
+    :missing(name) => issued.slots.has(name) and not design.fields.any(field => field.name == name)
+    :resized(id) => {
+      issued.slots.get(design.fields[id].name) is some(slot) and slot.bits != design.fields[id].bits
+    }
+    :off_card(name) => issued.slots.get(name) is some(slot) and not slot.is_on(design.card)
+    :split(ids) => check_split(design, issued, ids)
+    :overflow(overflow) => overflow.passes_check(design, issued)
+    :exposure(exposure) => exposure.passes_check(design, issued)
+  }
+}
+
+fn check_split(design: Design, issued: IssuedMap, ids: [FieldId]) -> Bool {
+  claim if result { cannot_be_kept(design, issued) }
+
+  slots = ids.filter_map(id => issued.slots.get(design.fields[id].name))
+  address = slots.first()?.place.address else return false
+  for id in confined_to(design, issued, address.sector, address.block) {
+    if issued.slots.get(design.fields[id].name) is some(slot) and slot.place.address != address {
+      return true
+    }
+  }
+
+  false
+}
+
+fn Overflow.passes_check(self, design: Design, issued: IssuedMap) -> Bool {
+  claim if result { cannot_be_kept(design, issued) }
+
+  confined = confined_to(design, issued, @address.sector, @address.block)
+  for id in @new_fields {
+    if not confined.has(id) or issued.slots.has(design.fields[id].name) { return false }
+    if @new_fields.count(other => other == id) != 1 { return false }
+  }
+
+  start = issued.end_of(@address)
+  bits = total_bits(design, @new_fields)
+  if @new_fields.is_empty() or start + bits <= design.card.block_bits() { return false }
+
+  prove every layout: Layout { not is_allowed(design, issued, layout) } by {
+    if is_allowed(design, issued, layout) {
+      block_holds_its_fields(design, layout, @new_fields, start, 8 * design.card.block_bytes)
+    }
+  }
+
+  true
+}
+
+fn Exposure.passes_check(self, design: Design, issued: IssuedMap) -> Bool {
+  claim if result { cannot_be_kept(design, issued) }
+
+  confined = confined_to(design, issued, @sector, none)
+  clash = Clash { right: @right, needed_for: @needed_for[0], denied_for: @denied_for[0] }
+  confined.has(clash.needed_for) and confined.has(clash.denied_for) and check_clash(design, clash)
+}
+
+// Returns the fields that are kept in a sector, or in one block of it, and those that are tied to
+// them.
+fn confined_to(design: Design, issued: IssuedMap, sector: Size, block: Size?) -> Set<FieldId> {
+  claim every id in result { is_confined(design, issued, id, sector, block) }
+
+  var ids = Set<FieldId>()
+  for id, field in design.fields {
+    invariant every found in ids { is_confined(design, issued, found, sector, block) }
+
+    address = issued.slots.get(field.name)?.place.address else continue
+    if address.sector == sector and (block is none or block == address.block) { ids.add(id) }
+  }
+
+  loop {
+    invariant every found in ids { is_confined(design, issued, found, sector, block) }
+
+    old_size = ids.size
+    for group in design.groups {
+      if group.any(id => ids.has(id)) { ids.extend(group) }
+    }
+
+    if ids.size == old_size { return ids }
+  }
+}
+
+spec fn is_confined(
+  design: Design,
+  issued: IssuedMap,
+  id: FieldId,
+  sector: Size,
+  block: Size?,
+) -> Bool {
+  every layout: Layout {
+    if is_allowed(design, issued, layout) {
+      id < layout.places.size
+        and layout.places[id].address.sector == sector
+        and (block is none or block == layout.places[id].address.block)
+    }
+  }
 }

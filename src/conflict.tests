@@ -60,5 +60,7 @@ test "there's a conflict just if the kept fields and those tied to them have no 
 ) {
   small = model.small_design(seed)
   map = model.small_map(small, seed)
-  expect find(small, map).is_empty() == model.can_keep(small, map)
+  conflicts = find(small, map)
+  expect conflicts.is_empty() == model.can_keep(small, map)
+  expect conflicts.all(conflict => conflict.passes_check(small, map))
 }

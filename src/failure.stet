@@ -216,7 +216,7 @@ pub proof fn no_false_alarm(design: Design, failure: NoLayout, entry: Unplaced, 
     layout.places[id].address == layout.places[entry.fields[0]].address
   }
 
-  block_holds_its_fields(design, layout, entry.fields, 8 * design.card.block_bytes)
+  block_holds_its_fields(design, layout, entry.fields, 0, 8 * design.card.block_bytes)
 }
 
 // Returns true if the design is known to have no layout, so that a longer search would be no use.
@@ -387,7 +387,7 @@ fn check_obstacle(
   }
 }
 
-fn check_clash(design: Design, clash: Clash) -> Bool {
+pub fn check_clash(design: Design, clash: Clash) -> Bool {
   claim if result { is_real(design, clash) }
 
   station = clash.right.station
@@ -422,7 +422,7 @@ fn UsedSector.has_room(self, design: Design, kept: KeptFields, bits: Size) -> Bo
     or @blocks.any(block => block_use(design, kept, block) + bits <= design.card.block_bits())
 }
 
-fn total_bits(design: Design, ids: [FieldId]) -> Int {
+pub fn total_bits(design: Design, ids: [FieldId]) -> Int {
   claim result == width(design, ids)
 
   ids.sum(id => design.fields[id].bits)

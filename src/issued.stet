@@ -1,7 +1,7 @@
 // The map of the cards that are already issued. It goes by names, since its fields and stations
 // needn't be in today's design.
 import ./design { Access, Card, Design, FieldId }
-import ./layout { Address, Layout, Place }
+import ./layout { Address, Layout, Place, is_sound }
 
 // The bits that a field has on the issued cards.
 pub data Slot { place: Place, bits: Size }
@@ -30,8 +30,13 @@ pub data IssuedMap { slots: Map<Text, Slot> = Map(), grants: Map<Size, Grant> = 
 pub type KeptFields = Map<FieldId, Slot>
 
 pub fn IssuedMap.kept_fields(self, design: Design) -> KeptFields {
+  claim every id, field in design.fields { result.get(id) == @slots.get(field.name) }
+
   var kept = Map<FieldId, Slot>()
   for id, field in design.fields {
+    invariant every done in 0..id { kept.get(done) == @slots.get(design.fields[done].name) }
+    invariant every other, _ in kept { other < id }
+
     if @slots.get(field.name) is some(slot) { kept[id] = slot }
   }
 
@@ -40,6 +45,14 @@ pub fn IssuedMap.kept_fields(self, design: Design) -> KeptFields {
 
 // Returns the bit after the last one that's kept in this block, which is where new fields start.
 pub fn IssuedMap.end_of(self, address: Address) -> Int {
+  claim every _, slot in @slots {
+    slot.place.address != address or slot.place.first_bit + slot.bits <= result
+  }
+
+  claim result == 0 or any _, slot in @slots {
+    slot.place.address == address and slot.place.first_bit + slot.bits == result
+  }
+
   var end = 0
   for _, slot in @slots {
     if slot.place.address == address { end = max(end, slot.end_bit()) }
@@ -67,6 +80,26 @@ pub spec fn keeps(design: Design, issued: IssuedMap, layout: Layout) -> Bool {
 spec fn follows_kept_bits(issued: IssuedMap, place: Place) -> Bool {
   every _, slot in issued.slots {
     slot.place.address != place.address or slot.place.first_bit + slot.bits <= place.first_bit
+  }
+}
+
+// An issued card is never misread: each of its bits belongs to the field that it did, and no other.
+pub proof fn no_bit_changes_hands(
+  design: Design,
+  issued: IssuedMap,
+  layout: Layout,
+  name: Text,
+  bit: Int,
+) {
+  require is_sound(design, layout), keeps(design, issued, layout), issued.slots.has(name)
+
+  spec slot = issued.slots[name]
+  claim if slot.place.first_bit <= bit < slot.place.first_bit + slot.bits {
+    every id, place in layout.places {
+      (design.fields[id].name == name)
+        == (place.address == slot.place.address
+          and place.first_bit <= bit < place.first_bit + design.fields[id].bits)
+    }
   }
 }
 

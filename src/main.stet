@@ -44,6 +44,13 @@ fn main() -> u8 {
 
   claim if planner.lay_out failed _ { result == 1 }
   claim before io.with_stdout(_) { planner.lay_out returned _ }
+
+  // With --keep, a map is only printed if it keeps the one that was read.
+  claim before report.of_layout(_, _, kept) {
+    if kept is some(map) { read_map returned map } else { read_map never called }
+  }
+
+  claim if report.of_conflicts called { result == 1 and io.with_stdout never called }
   claim never uses Stdout except [io.with_stdout, cli.read, cli.report]
 
   options = cli.read<Options>("cardmap") catch e { return cli.report(e) }
@@ -79,7 +86,8 @@ fn main() -> u8 {
     return no_layout
   }
 
-  io.with_stdout(add => add(report.of_layout(design, layout, issued))) catch e {
+  output = report.of_layout(design, layout, issued)
+  io.with_stdout(add => add(output)) catch e {
     return io.report(output_lost, "cardmap: the output is incomplete: {e}")
   }
 

@@ -1,7 +1,7 @@
 // The text that the command prints: the card map and the stations' lists, or what wasn't placed.
 import unicode
 import ./bundles { Right }
-import ./conflict { Conflict, Exposure, Overflow }
+import ./conflict { Conflict, Exposure, Overflow, cannot_be_kept }
 import ./design { Access, Design, FieldId, StationId, Transaction }
 import ./failure { NoLayout, Unplaced, has_no_layout, is_truthful }
 import ./issued { Grant, IssuedMap, keeps }
@@ -206,6 +206,9 @@ fn denial(design: Design, right: Right, needed_for: [FieldId], denied_for: [Fiel
 }
 
 pub fn of_conflicts(design: Design, issued: IssuedMap, conflicts: [Conflict]) -> Text {
+  // Nobody is told that no layout keeps the map when one does.
+  proved require not conflicts.is_empty() and cannot_be_kept(design, issued)
+
   var text =
     "the design doesn't suit the issued cards. Found {conflicts.size.with_noun("problem")}:"
   for conflict in conflicts { text.add("\n  {conflict_line(design, issued, conflict)}") }

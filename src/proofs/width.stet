@@ -19,8 +19,14 @@ proof fn part_counts_no_more(lists: [[FieldId]], ids: [FieldId], id: FieldId) {
 }
 
 // The field that ends last leaves only the bits before it to the others.
-proof fn block_holds_its_fields(design: Design, layout: Layout, ids: [FieldId], limit: Int) {
-  require limit >= 0, layout.places.size == design.fields.size, has_no_overlap(design, layout)
+pub proof fn block_holds_its_fields(
+  design: Design,
+  layout: Layout,
+  ids: [FieldId],
+  start: Int,
+  limit: Int,
+) {
+  require start <= limit, layout.places.size == design.fields.size, has_no_overlap(design, layout)
   require every id in ids { id < design.fields.size and ids.count_of(id) == 1 }
 
   require every a in ids {
@@ -28,16 +34,23 @@ proof fn block_holds_its_fields(design: Design, layout: Layout, ids: [FieldId], 
   }
 
   require every id in ids {
-    design.fields[id].bits == 0 or layout.places[id].first_bit + design.fields[id].bits <= limit
+    design.fields[id].bits == 0
+      or start <= layout.places[id].first_bit <= limit - design.fields[id].bits
   }
 
-  claim width(design, ids) <= limit
+  claim width(design, ids) <= limit - start
   decreases ids.size
 
   if ids.find_where(id => design.fields[id].bits == 0) is some(empty) {
-    block_holds_its_fields(design, layout, ids.without(empty), limit)
+    block_holds_its_fields(design, layout, ids.without(empty), start, limit)
   } else if ids.find_max_by(id => layout.places[id].first_bit) is some(last) {
-    block_holds_its_fields(design, layout, ids.without(last), layout.places[ids[last]].first_bit)
+    block_holds_its_fields(
+      design,
+      layout,
+      ids.without(last),
+      start,
+      layout.places[ids[last]].first_bit,
+    )
   }
 }
 
@@ -69,7 +82,7 @@ proof fn blocks_hold_their_fields(
     last = ids.filter(id => layout.places.get(id)?.address.block == blocks - 1)
     rest = ids.filter(id => not (layout.places.get(id)?.address.block == blocks - 1))
     prove width(design, ids) == width(design, last) + width(design, rest)
-    block_holds_its_fields(design, layout, last, 8 * design.card.block_bytes)
+    block_holds_its_fields(design, layout, last, 0, 8 * design.card.block_bytes)
     blocks_hold_their_fields(design, layout, rest, sector, blocks - 1)
   }
 }
