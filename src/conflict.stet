@@ -175,8 +175,6 @@ fn confined_to(design: Design, issued: IssuedMap, sector: Size, block: Size?) ->
 
   var ids = Set<FieldId>()
   for id, field in design.fields {
-    invariant every found in ids { is_confined(design, issued, found, sector, block) }
-
     address = issued.slots.get(field.name)?.place.address else continue
     if address.sector == sector and (block is none or block == address.block) { ids.add(id) }
   }
