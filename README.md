@@ -6,8 +6,10 @@ to a block and a sector, and prints a card map and each station's read and write
     stet build
     tmp/main examples/cocoa.card
 
-With no file, or `-`, it reads standard input. It exits with 0 for a layout, 1 if none was found, 2
-for a mistake in the input or the options, and 3 if the output couldn't be written.
+With no file, or `-`, it reads standard input. `--keep MAP` leaves the fields of cards that are
+already issued where they are (see "A second season"). It exits with 0 for a layout, 1 if none was
+found or MAP can't be kept, 2 for a mistake in the input, MAP or the options, and 3 if the output
+couldn't be written.
 
 ## The card
 The card is invented. It grants reading and writing by sector, and writes one whole block at a time.
@@ -80,14 +82,115 @@ may miss the least.
 The last line is `No layout exists for this design.` instead if a field or a group is too wide for a
 block, a group's permissions clash, or the fields have more bits than the card.
 
+## A second season
+Say that the design above is season1.card. Save what's printed when you issue the cards:
+
+    tmp/main season1.card > season1.map
+
+The next year brings a grader, who reads a new `village` and writes a new `grade`, and sacks are no
+longer counted. Their data is still on the cards, so to retire `sacks`, leave it declared with its
+permissions, and take it out of every transaction. This is season2.card:
+
+    card 4 sectors 2 blocks 8 bytes
+    station office
+    station scale
+    station grader
+
+    field member 4 bytes read scale grader write office
+    field village 2 bytes read scale grader write office
+    field sacks 10 bits write scale   # retired
+    field grams 3 bytes write scale
+    field day 2 bytes write scale
+    field grade 2 bits write grader
+
+    transaction enroll at office taps 1 write member village
+    transaction weigh at scale taps 40 read member grams write grams
+    transaction judge at grader taps 12 read member village write grade
+
+Lay it out around the issued cards, and save the output in a new file:
+
+    tmp/main --keep season1.map season2.card > season2.map
+
+Now season2.map holds:
+
+    Card map
+      sector 0  read: office scale grader  write: office
+        block 0.0  bits 0-31   member
+                   bits 32-47  village
+      sector 1  read: scale  write: scale
+        block 1.0  bits 0-23   grams
+                   bits 24-39  day
+                   bits 40-49  sacks
+      sector 2  read: grader  write: grader
+        block 2.0  bits 0-1  grade
+
+    Changes to issued cards
+      grant  sector 0  read: office scale grader  write: office
+      grant  sector 2  read: grader  write: grader
+      add    block 0.0  village
+      add    block 2.0  grade
+
+    Station office
+      enroll: 1 tap of 14 ms
+        open   sector 0
+        write  block 0.0  member village
+
+    Station scale
+      weigh: 40 taps of 26 ms
+        open   sector 0
+        open   sector 1
+        read   block 0.0  member
+        read   block 1.0  grams (to keep day sacks)
+        write  block 1.0  grams
+
+    Station grader
+      judge: 12 taps of 23 ms
+        open   sector 0
+        open   sector 2
+        read   block 0.0  member village
+        write  block 2.0  grade
+
+    Uses 3 blocks in 3 of 4 sectors. Total time for 53 taps: 1,330 ms.
+
+Every field of season1.map has the same sector, block and bits. To bring an issued card up to date,
+set the access on each `grant` line, and give the fields on each `add` line their first values. If
+there's nothing to do, the one line is `none`. Give every station its new list, since an old one
+doesn't keep the fields that were added to a block. The year after, pass `--keep season2.map`.
+
+In a kept block, new fields follow the last kept bit: first those that aren't whole bytes, and then
+the whole bytes, from the next start of a byte. Gaps before that bit aren't used. New sectors and
+blocks take the lowest unused numbers. Grants come from today's design, so they may shrink as well as
+grow.
+
+Only MAP's lines from `Card map` to the next blank line count. You can write them by hand in the same
+form, with any spacing, skipped numbers or unused bits.
+
+If MAP can't be kept there's no map, and standard error has a line for each problem. Deleting `sacks`
+from season2.card gives:
+
+    cardmap: the design doesn't suit the issued cards. Found 1 problem:
+      sacks: is on the issued cards but not in the design. A retired field stays declared, with its permissions and no transaction
+    No layout keeps this map.
+
+The other problems are:
+- A kept field has another size, or lies outside the design's card.
+- A `together` group has kept fields in different blocks.
+- New fields that are tied to kept ones have no room in their block.
+- Kept fields, with any new ones tied to them, would give a station denied access by sharing their
+  sector.
+
+If other new fields don't fit, the command fails as it does without `--keep`, but names only new
+fields.
+
 ## The search
 It looks for the least total time over all taps, and then for the fewest sectors and blocks. It's a
 local search, so it may miss the best layout, or miss a layout altogether, most likely on a card
 that's almost full. `--effort 100` searches ten times as long as the default. A card with 200 fields
 takes a second or two, and thousands of fields or transactions can take 5 to 20 seconds. The same
 design and effort always give the same map, but a changed design or a new version of this command may
-move any field, so keep the map of cards that you've issued. A design that doesn't fit takes longest,
-since it's searched twice for a layout, and once more for the fields to leave out.
+move any field, so save the map of cards that you've issued, and pass it to `--keep`. A design that
+doesn't fit takes longest, since it's searched twice for a layout, and once more for the fields to
+leave out.
 
 On generated cards that are 94% full, and whose best layout is known, the total time came to:
 
@@ -102,8 +205,8 @@ On generated cards that are 94% full, and whose best layout is known, the total 
 So raise the effort for a design with thousands of fields or transactions.
 
 ## What's proved
-The proofs begin at the design that the parser returns, and end before the text is formatted. They
-don't rule out a panic.
+The proofs begin at the design and the issued map that the parsers return, and end before the text is
+formatted. They don't rule out a panic. They hold with `--keep` and without it.
 
 **These rules are checked on every run,** before a map is printed. It's proved that no layout reaches
 the printer unless it meets them, and the program would stop with a panic if the search proposed one.
@@ -111,12 +214,16 @@ the printer unless it meets them, and the program would stop with a panic if the
 - Fields that must change together are in one block.
 - Every field is inside one block that the card has, and no two overlap.
 - Each station is granted the access that its transactions need.
+- With `--keep`, every field of MAP is at exactly the bits that it had, and no other field is on
+  them. A new field in a kept block comes after its last kept bit.
 
 **These are checked whenever no layout is found,** in the same way, before any field is named. The
 check looks at the best card that the search found, which isn't printed.
 - At least one field is named, and none twice.
 - The fields that aren't named are all on that card. No block holds more bits than it has, no
   `together` line is split, and no station needs a sector that would give it denied access.
+- No kept field is named, and the kept fields share blocks and sectors on that card just as they do
+  on MAP. A kept block's room is what follows its last kept bit.
 - Fields that must change together are named on one line, with no field that isn't tied to them.
 - Each size and reason is true. "No sector is free" and "no block has room" are true of that card,
   and a layout may still exist. If fields are called too wide for a block, or have to change together
@@ -124,6 +231,10 @@ check looks at the best card that the search found, which isn't printed.
 
 It's also proved that the command then prints no map, writes to standard error and exits with 1, and
 that the line `No layout exists for this design.` is never chosen for a design that has a layout.
+
+**Before it says `No layout keeps this map.`,** the command checks the first problem that it lists,
+and would panic if that weren't real. It's proved that no layout then keeps the map, by the rules
+above, and that the command prints no map and exits with 1.
 
 **These are proved of the lists,** for any layout:
 - A transaction reads and writes the blocks of the fields that it names, and writes no other.
@@ -141,11 +252,16 @@ it may not write.
 **The rest is only tested:**
 - **Reading the design.** Generated designs are written out as text in varied ways. They have to
   read back as they were meant, and the printed map has to keep their permissions and groups.
+- **Reading MAP.** What's printed for a generated design is read back as the next season's MAP, and
+  its fields have to be printed where they were. Hand-written maps and mistakes have examples.
+- **With `--keep`:** the `grant` and `add` lines, the order of new fields in a block, the numbers of
+  new sectors and blocks, that every problem with MAP is found, and the wording of each.
 - **The printed text.** A simulated station does just what each step's field names and `(to keep ...)`
   note say, and the card is checked after each step. The `not granted` lines, the times, the totals
   and the lines that name unplaced fields are compared with the design.
 - **That a field that's too wide, or a clash, is always given as that,** and so is called final.
 - **That a sector grants no more than its transactions need.**
 - **That a layout is found and is quick, and that the least used fields are named if it isn't.** On
-  designs of up to six fields, the tests compare the search with trying every choice. On cards of up
-  to 256 sectors, the scripts in test/ and slow/ compare it with a layout that's known.
+  designs of up to six fields, the tests compare the search with trying every choice, with `--keep`
+  and without it. On cards of up to 256 sectors, or 1,000 with `--keep`, the scripts in test/ and slow/
+  compare it with a layout that's known.

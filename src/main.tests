@@ -533,3 +533,29 @@ test "a grant changes with its stations, and not with their order" with scenario
     expect ran.stdout.contains("\n\nChanges to issued cards\n  {line}\n\nStation scale\n")
   })
 }
+
+test "a retired field keeps its bits, and a write to its block keeps its data" with scenarios {
+  input = """
+    card 1 sector 1 block 8 bytes
+    station scale
+    field sacks 10 bits write scale
+    field grams 3 bytes write scale
+    transaction weigh at scale taps 40 write grams
+    """
+  rest = """
+    Changes to issued cards
+      none
+
+    Station scale
+      weigh: 40 taps of 17 ms
+        open   sector 0
+        read   block 0.0  (to keep sacks)
+        write  block 0.0  grams
+
+    Uses 1 block in 1 of 1 sector. Total time for 40 taps: 680 ms.
+
+    """
+  with_tool(() => {
+    expect run_keeping(weighed_map, input) == CommandResult { stdout: "{weighed_map}\n{rest}" }
+  })
+}
