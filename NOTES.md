@@ -1,7 +1,10 @@
 # Notes
 
 ## Open questions
-None.
+- What should `--grant-unused` do when a field allows a station something that another field in its
+  sector denies? The ticket asks for the grant and forbids moving either field, but the grant would
+  break rule 1. So it's left out, and listed as `allowed but unused, so not granted`. A transaction
+  with `taps 0` still secures it, though that may move fields, or leave the design with no layout.
 
 ## Rules that must always hold
 1. No station can read or change a field that it was denied, whatever shares its sector.
@@ -17,6 +20,8 @@ None.
 8. With `--keep`, a printed map has every field of MAP at exactly the bits that it had, and no other
    field on them. Rules 1 to 7 hold too.
 9. I'm never told that no layout keeps the map when one does, by the rules for placing new fields.
+10. `--grant-unused` changes grants alone. Every field is at the same bits, every tap has the same
+    steps and time, and a design that fails does so in the same way. Rules 1 to 9 hold too.
 
 ## Other rules
 - When not all of the fields fit, those whose uses add up to the least are named, and among such
@@ -28,7 +33,8 @@ None.
   is too wide for a block, a group's permissions clash, or the fields have more bits than the card.
   In every other case it's `A layout may still exist. A higher --effort searches longer.`
 - Leave to write includes leave to read, since a station has to read a block to keep the rest of it.
-- A permission that no transaction uses needn't be granted. A transaction with `taps 0` keeps it.
+- A sector grants only what transactions use, even those with `taps 0`. With `--grant-unused`, it
+  grants each station the reading and the writing that all of its fields allow, retired ones included.
 - Only `together` lines bind fields, and no field spans blocks.
 - Opening a sector takes 6 ms, reading a block 3 ms and writing one 8 ms. A sector stays open for the
   rest of the tap.
@@ -59,8 +65,10 @@ With `--keep MAP`:
   the last kept bit stay unused, and don't count as room.
 - New sectors and blocks take the lowest unused numbers, in the order of their first fields. A sector
   that MAP gives no block is unused.
-- Grants come from today's design. A sector of the new map gets a `grant` line if it isn't on MAP, or
-  its readers or writers aren't the stations that MAP lists, which needn't be in the design.
+- Grants come from today's design and this run's `--grant-unused`, which a map doesn't remember. A
+  sector of the new map gets a `grant` line if it isn't on MAP, or its readers or writers aren't the
+  stations that MAP lists, which needn't be in the design.
+- A new field may join a sector and so take away an unused grant, even with `--grant-unused`.
 - MAP can't be kept (exit 1) if a kept field is missing, has another size or is outside the card, a
   group has kept fields in different blocks, new fields that are tied to kept ones have no room in
   their block, or those fields would give a station denied access by sharing their sector. Every
