@@ -19,6 +19,19 @@ pub fn Layout.address(self, id: FieldId) -> Address { @places[id].address }
 
 pub fn Layout.grant(self, id: FieldId) -> read Access { @grants[@address(id).sector] }
 
+// Grants each station all that it may do to every field in a sector. What only some of the fields
+// allow is left out, since the card would grant it for the others too.
+pub fn Layout.grant_unused(edit self, design: Design) {
+  var widest = Map<Size, Access>()
+  for id, field in design.fields {
+    edit grant = widest.get_or_insert(@address(id).sector, field.allowed)
+    grant.readers = grant.readers.intersection(field.allowed.readers)
+    grant.writers = grant.writers.intersection(field.allowed.writers)
+  }
+
+  @grants = widest
+}
+
 pub spec fn is_sound(design: Design, layout: Layout) -> Bool {
   fits_card(design, layout)
     and has_no_overlap(design, layout)

@@ -1,4 +1,4 @@
-// cardmap [--keep MAP] [FILE]
+// cardmap [--keep MAP] [--grant-unused] [FILE]
 //
 // Reads a member card's design, and prints a card map and each station's read and write list.
 import cli
@@ -16,9 +16,12 @@ data Options {
   file: cli.FileOrDash?,  // the design, which is read from standard input if there's no file
   effort: search.Effort = search.default_effort,  // how long to search
   keep: cli.File?,  // what was printed for cards that are already issued, whose fields mustn't move
+  grant_unused: Bool,  // grant all that a sector's fields allow, even if no transaction uses it
 }
 
-Options is cli.Cli { file as "FILE", effort as "--effort N", keep as "--keep MAP" }
+Options is cli.Cli {
+  file as "FILE", effort as "--effort N", keep as "--keep MAP", grant_unused as "--grant-unused"
+}
 
 // Exit codes.
 const no_layout = 1
@@ -81,10 +84,12 @@ fn main() -> u8 {
     issued = map
   }
 
-  layout = planner.lay_out(design, options.effort, issued else IssuedMap {}) catch failure {
+  var layout = planner.lay_out(design, options.effort, issued else IssuedMap {}) catch failure {
     io.print_error("cardmap: {report.of_failure(design, failure)}")
     return no_layout
   }
+
+  if options.grant_unused { layout.grant_unused(design) }
 
   output = report.of_layout(design, layout, issued)
   io.with_stdout(add => add(output)) catch e {
