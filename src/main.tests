@@ -1,5 +1,7 @@
 // These tests run the real main on a simulated machine.
 import server/scenarios { CommandResult, run_command }
+import ./design { Design }
+import ./samples
 
 fn with_tool(scene: fn()) { scenarios.run(main, autostart: false, scene) }
 
@@ -799,5 +801,27 @@ test "a new field takes away an unused grant that would expose it" with scenario
     expect ran.stdout.contains(
       "no transactions\n  allowed but unused, so not granted: read sacks grams\n"
     )
+  })
+}
+
+// Leaves out who may use each sector, and the lines that come from that.
+fn without_grants(ran: CommandResult) -> CommandResult {
+  lines = ran.stdout.lines().filter(line => {
+    line != "  none" and not line.starts_with("  grant  ") and not line.starts_with("  allowed but")
+  })
+
+  CommandResult { ..ran, stdout: lines.map(line => line.cut_text("  read: ").0).join("\n") }
+}
+
+test "--grant-unused changes no place, step, time or failure" (seed: u64) with scenarios {
+  design = samples.varied_design(seed)
+  input = samples.text_of(design, seed)
+  options = each("--effort 1", "--effort 1 --keep issued.map")
+  with_tool(() => {
+    // With no transactions, last season's fields shared sectors freely, so some maps can't be kept.
+    last_season = samples.text_of(Design { ..design, transactions: [] }, seed)
+    scenarios.write_file("issued.map", run_command("--effort 1", input: last_season).stdout)
+    expect without_grants(run_command("{options} --grant-unused", input: input))
+      == without_grants(run_command(options, input: input))
   })
 }

@@ -20,7 +20,7 @@ fn sample(seed: u64) -> (Design, Design) {
 
 // Returns a design as it was meant and what's printed for it, if it has a layout. That's tried both
 // on new cards and on last season's.
-fn print_sample(seed: u64) -> (Design, Printed)? {
+fn print_sample(seed: u64, grants_unused: Bool) -> (Design, Printed)? {
   (meant, given) = sample(seed)
   old_output = if each(false, true) {
     try print_layout(last_season(given, seed), none)
@@ -28,7 +28,7 @@ fn print_sample(seed: u64) -> (Design, Printed)? {
     none
   }
 
-  (meant, Printed.parse(try print_layout(given, old_output)))
+  (meant, Printed.parse(try print_layout(given, old_output, grants_unused)))
 }
 
 // Returns the design without some of its fields and transactions.
@@ -41,17 +41,19 @@ fn last_season(design: Design, seed: u64) -> Design {
   )
 }
 
-fn print_layout(design: Design, old_output: Str?) -> Text? {
+fn print_layout(design: Design, old_output: Str?, grants_unused: Bool = false) -> Text? {
   issued = old_output.map(text => (parse_map(text) catch _ { none }) else panic("it reads back"))
   if issued is some(map) and not conflict.find(design, map).is_empty() { return none }
-  planned = planner.lay_out(design, 1, issued else IssuedMap {}) catch _ { return none }
+  var planned = planner.lay_out(design, 1, issued else IssuedMap {}) catch _ { return none }
+  if grants_unused { planned.grant_unused(design) }
   of_layout(design, planned, issued)
 }
 
 test "last season's fields are printed where they were, and each change is listed" (seed: u64) {
   (meant, given) = sample(seed)
-  old_output = print_layout(last_season(given, seed), none) else return
-  output = print_layout(given, old_output) else return
+  (granted_unused, grants_unused) = (each(false, true), each(false, true))
+  old_output = print_layout(last_season(given, seed), none, granted_unused) else return
+  output = print_layout(given, old_output, grants_unused) else return
   (before, after) = (Printed.parse(old_output), Printed.parse(output))
   for name, slot in before.slots { expect after.slot(name) == slot }
 
@@ -69,11 +71,11 @@ test "last season's fields are printed where they were, and each change is liste
   expect after.changes == changes and after.slots.size == meant.fields.size
 
   // The output serves as the next map.
-  expect print_layout(given, output) == output.replace(changes.join("\n"), "  none")
+  expect print_layout(given, output, grants_unused) == output.replace(changes.join("\n"), "  none")
 }
 
 test "the printed map gives each field its own bits, and no station a denied right" (seed: u64) {
-  (meant, printed) = print_sample(seed) else return
+  (meant, printed) = print_sample(seed, grants_unused: each(false, true)) else return
   expect printed.slots.size == meant.fields.size
   expect printed.rights.all(((_, _, station)) => meant.stations.has(station))
   var taken = Set<(Text, Int)>()
@@ -93,14 +95,14 @@ test "the printed map gives each field its own bits, and no station a denied rig
 }
 
 test "the printed map has each together line's fields in one block" (seed: u64) {
-  (meant, printed) = print_sample(seed) else return
+  (meant, printed) = print_sample(seed, grants_unused: each(false, true)) else return
   for group in meant.groups {
     expect Set.of(group.map(id => printed.slot(meant.fields[id].name).block)).size == 1
   }
 }
 
 test "the rights that are called not granted are those that the map leaves out" (seed: u64) {
-  (meant, printed) = print_sample(seed) else return
+  (meant, printed) = print_sample(seed, grants_unused: each(false, true)) else return
   var missing = Set<(Text, Text, Text)>()
   for field in meant.fields {
     for (action, allowed) in [("read", field.allowed.readers), ("write", field.allowed.writers)] {
@@ -116,7 +118,7 @@ test "the rights that are called not granted are those that the map leaves out" 
 }
 
 test "a sector grants just what the transactions need" (seed: u64) {
-  (meant, printed) = print_sample(seed) else return
+  (meant, printed) = print_sample(seed, grants_unused: false) else return
   sectors = meant.fields.map(field => copy sector_of(printed.slot(field.name).block))
   var needed = Set<(Text, Text, Text)>()
   for transaction in meant.transactions {
@@ -126,6 +128,26 @@ test "a sector grants just what the transactions need" (seed: u64) {
   }
 
   expect printed.rights == needed
+}
+
+test "with unused grants, a sector grants just what none of its fields denies" (seed: u64) {
+  (meant, printed) = print_sample(seed, grants_unused: true) else return
+  var harmless = Set<(Text, Text, Text)>()
+  for sector, fields in meant.fields.group_by(
+    field => copy sector_of(printed.slot(field.name).block)
+  ) {
+    for id, station in meant.stations {
+      if fields.all(field => field.allowed.readers.has(id)) {
+        harmless.add((sector, "read", station))
+      }
+
+      if fields.all(field => field.allowed.writers.has(id)) {
+        harmless.add((sector, "write", station))
+      }
+    }
+  }
+
+  expect printed.rights == harmless
 }
 
 type Value = original | updated | wiped
@@ -172,7 +194,7 @@ fn Visit.follow(edit self, step: Step) {
 }
 
 test "a printed list does its transaction, and splits no group wherever it stops" (seed: u64) {
-  (meant, printed) = print_sample(seed) else return
+  (meant, printed) = print_sample(seed, grants_unused: each(false, true)) else return
   names = meant.fields.map(field => field.name)
   for transaction in meant.transactions {
     card = Map.of(names, name => (copy name, Value.original))
@@ -204,7 +226,7 @@ test "a printed list does its transaction, and splits no group wherever it stops
 test "each list is under its station, and the printed times and totals are the model's" (
   seed: u64,
 ) {
-  (meant, printed) = print_sample(seed) else return
+  (meant, printed) = print_sample(seed, grants_unused: each(false, true)) else return
   expect printed.stations == meant.stations and printed.listings.size == meant.transactions.size
   for transaction in meant.transactions {
     listing = printed.listings[transaction.name]
