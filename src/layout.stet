@@ -22,8 +22,29 @@ pub fn Layout.grant(self, id: FieldId) -> read Access { @grants[@address(id).sec
 // Grants each station all that it may do to every field in a sector. What only some of the fields
 // allow is left out, since the card would grant it for the others too.
 pub fn Layout.grant_unused(edit self, design: Design) {
+  proved require is_sound(design, self)
+
+  // Nothing moves, no station gets denied access, and none loses the access that it needs.
+  claim @places == old @places
+  claim is_sound(design, self)
+  claim withholds_only_denied(design, self)
+
   var widest = Map<Size, Access>()
   for id, field in design.fields {
+    invariant every sector, _ in widest { @grants.has(sector) }
+    invariant every done in 0..id {
+      widest.get(@places[done].address.sector) is some(access)
+        and design.fields[done].allowed.readers.has_all(access.readers)
+        and design.fields[done].allowed.writers.has_all(access.writers)
+    }
+
+    invariant every sector, access in widest {
+      every station: StationId {
+        (access.readers.has(station) or denies_reading(design, self, sector, station))
+          and (access.writers.has(station) or denies_writing(design, self, sector, station))
+      }
+    }
+
     edit grant = widest.get_or_insert(@address(id).sector, field.allowed)
     grant.readers = grant.readers.intersection(field.allowed.readers)
     grant.writers = grant.writers.intersection(field.allowed.writers)
@@ -81,6 +102,30 @@ spec fn leaks_nothing(design: Design, layout: Layout) -> Bool {
       (field.allowed.readers.has(station) or not can_read(layout, station, id))
         and (field.allowed.writers.has(station) or not can_write(layout, station, id))
     }
+  }
+}
+
+// A station is only kept from reading or writing a field if that's denied for one in its sector.
+spec fn withholds_only_denied(design: Design, layout: Layout) -> Bool {
+  every id, place in layout.places {
+    sector = place.address.sector
+    every station: StationId {
+      (can_read(layout, station, id) or denies_reading(design, layout, sector, station))
+        and (can_write(layout, station, id) or denies_writing(design, layout, sector, station))
+    }
+  }
+}
+
+// The sector holds a field that the station may not read.
+spec fn denies_reading(design: Design, layout: Layout, sector: Size, station: StationId) -> Bool {
+  any id, field in design.fields {
+    layout.places[id].address.sector == sector and not field.allowed.readers.has(station)
+  }
+}
+
+spec fn denies_writing(design: Design, layout: Layout, sector: Size, station: StationId) -> Bool {
+  any id, field in design.fields {
+    layout.places[id].address.sector == sector and not field.allowed.writers.has(station)
   }
 }
 

@@ -6,6 +6,7 @@ import io
 import system
 import ./conflict
 import ./issued { IssuedMap }
+import ./layout { Layout }
 import ./parse { Mistake, parse, parse_map }
 import ./planner
 import ./report
@@ -51,6 +52,16 @@ fn main() -> u8 {
   // With --keep, a map is only printed if it keeps the one that was read.
   claim before report.of_layout(_, _, kept) {
     if kept is some(map) { read_map returned map } else { read_map never called }
+  }
+
+  // Whatever is granted, each field is printed where it was laid out.
+  claim before report.of_layout(_, layout, _) {
+    last planner.lay_out returned planned and layout.places == planned.places
+  }
+
+  // Unused permissions are granted just if they were asked for.
+  claim before report.of_layout(_, _, _) {
+    last cli.read<Options> returned asked and asked.grant_unused == (Layout.grant_unused called)
   }
 
   claim if report.of_conflicts called { result == 1 and io.with_stdout never called }

@@ -85,6 +85,13 @@ pub proof fn steps_are_allowed(design: Design, layout: Layout, transaction: Tran
   }
 }
 
+// A tap's steps, and so its time, don't depend on what's granted.
+pub proof fn grants_change_no_step(a: Layout, b: Layout, transaction: Transaction) {
+  require a.places == b.places
+
+  claim Tap.plan(a, transaction) == Tap.plan(b, transaction)
+}
+
 // The block holds a field that the transaction reads, or it's written and holds one to be kept.
 spec fn needs_reading(layout: Layout, transaction: Transaction, address: Address) -> Bool {
   is_read = any id in transaction.reads { is_in_block(layout, id, address) }
