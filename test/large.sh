@@ -53,3 +53,16 @@ placed_bits=$(awk '
 blocks=$((128 * 4))
 test "$placed_bits" -ge "$((120 * blocks))"
 test "$placed_bits" -le "$((128 * blocks))"
+
+# An auditor may read every field, but has no transaction. With --grant-unused every sector lets it
+# read, and only the lines about grants differ.
+sed -e '1a\
+station audit' -e '/^field/s/ read / read audit /' large.card > audit.card
+"$PROGRAM" audit.card > narrow
+"$PROGRAM" --grant-unused audit.card > wide
+test "$(grep -c '^  sector .* audit ' narrow)" = 0
+test "$(grep -c '^  sector [0-9]*  read: audit ' wide)" = "$(grep -c '^  sector ' narrow)"
+for name in narrow wide; do
+  sed -e '/not granted/d' -e '/^  sector /s/  read:.*//' "$name" > "$name.rest"
+done
+cmp narrow.rest wide.rest
