@@ -7,9 +7,10 @@ to a block and a sector, and prints a card map and each station's read and write
     tmp/main examples/cocoa.card
 
 With no file, or `-`, it reads standard input. `--keep MAP` leaves the fields of cards that are
-already issued where they are (see "A second season"). It exits with 0 for a layout, 1 if none was
-found or MAP can't be kept, 2 for a mistake in the input, MAP or the options, and 3 if the output
-couldn't be written.
+already issued where they are (see "A second season"). `--grant-unused` also grants permissions that
+no transaction uses yet (see "Granting ahead"). It exits with 0 for a layout, 1 if none was found or
+MAP can't be kept, 2 for a mistake in the input, MAP or the options, and 3 if the output couldn't be
+written.
 
 ## The card
 The card is invented. It grants reading and writing by sector, and writes one whole block at a time.
@@ -63,9 +64,9 @@ That design prints:
     Uses 2 blocks in 2 of 4 sectors. Total time for 41 taps: 1,054 ms.
 
 `block 1.0` is the first block of sector 1. A station opens its sectors, reads, and then writes, in
-the order shown. `(to keep day)` means that it has to write `day` back as it was. A sector grants
-only the access that transactions need, and a station's list ends with any permissions that this
-leaves out.
+the order shown. `(to keep day)` means that it has to write `day` back as it was. Without
+`--grant-unused`, a sector grants only the access that transactions need. A station's list ends with
+any permissions that the map leaves out.
 
 If no layout is found, there's no map, and standard error names the fields that were left out. With
 `card 1 sector 2 blocks 8 bytes`, the same design gives:
@@ -159,8 +160,8 @@ doesn't keep the fields that were added to a block. The year after, pass `--keep
 
 In a kept block, new fields follow the last kept bit: first those that aren't whole bytes, and then
 the whole bytes, from the next start of a byte. Gaps before that bit aren't used. New sectors and
-blocks take the lowest unused numbers. Grants come from today's design, so they may shrink as well as
-grow.
+blocks take the lowest unused numbers. Grants come from today's design and options, so they may
+shrink as well as grow.
 
 Only MAP's lines from `Card map` to the next blank line count. You can write them by hand in the same
 form, with any spacing, skipped numbers or unused bits.
@@ -181,6 +182,37 @@ The other problems are:
 
 If other new fields don't fit, the command fails as it does without `--keep`, but names only new
 fields.
+
+## Granting ahead
+Say that an auditor may read the weights, but has no transaction this season. In season1.card, add
+`station auditor`, and put `read auditor` before `write scale` for `sacks`, `grams` and `day`. The
+cards would go out without that access, and all come back when audits begin. To grant it now, run:
+
+    tmp/main --grant-unused season1.card > season1.map
+
+The weights' sector is then:
+
+      sector 1  read: scale auditor  write: scale
+
+A sector grants the reading and writing that its fields allow, even to a station with no
+transactions, and even for a retired field. Only grants change: the fields' bits, the steps, the
+times and any failure are the same as without the option.
+
+**Pass `--grant-unused` again in each later season.** A map doesn't remember it, so a run with
+`--keep` alone narrows the grants again, and lists that on its `grant` lines.
+
+    tmp/main --grant-unused --keep season1.map season2.card > season2.map
+
+The card grants by sector, so **a permission is still left out if another field in the sector denies
+it.** If the auditor may read `sacks` and `grams` but not `day`, it gets none of them, and its list
+ends with:
+
+      allowed but unused, so not granted: read sacks grams
+
+A field that joins the sector in a later season can take an unused grant away for the same reason.
+So look for those lines before you issue cards. To make sure of a permission, use it in a
+transaction with `taps 0`, which may move fields that aren't kept, or leave the design with no
+layout.
 
 ## The search
 It looks for the least total time over all taps, and then for the fewest sectors and blocks. It's a
@@ -206,7 +238,8 @@ So raise the effort for a design with thousands of fields or transactions.
 
 ## What's proved
 The proofs begin at the design and the issued map that the parsers return, and end before the text is
-formatted. They don't rule out a panic. They hold with `--keep` and without it.
+formatted. They don't rule out a panic. They hold with or without `--keep` and
+`--grant-unused`.
 
 **These rules are checked on every run,** before a map is printed. It's proved that no layout reaches
 the printer unless it meets them, and the program would stop with a panic if the search proposed one.
@@ -216,6 +249,12 @@ the printer unless it meets them, and the program would stop with a panic if the
 - Each station is granted the access that its transactions need.
 - With `--keep`, every field of MAP is at exactly the bits that it had, and no other field is on
   them. A new field in a kept block comes after its last kept bit.
+
+**`--grant-unused` widens the grants after that check.** It's proved that:
+- The grants are widened just if the option was given, and the rules above still hold.
+- No field moves, and no transaction's steps change.
+- A station is then only kept from reading or writing a field if it's denied that for some field in
+  the same sector.
 
 **These are checked whenever no layout is found,** in the same way, before any field is named. The
 check looks at the best card that the search found, which isn't printed.
@@ -245,7 +284,7 @@ above, and that the command prints no map and exits with 1.
 - Blocks are written in the order of the last field that's named in each. So the field that's named
   last is changed by the last write, and by no earlier one.
 
-For a layout that passed its check, it's also proved that the card allows each step, and that no
+For any layout that's printed, it's also proved that the card allows each step, and that no
 station is told to open a sector with a field that it may not read, or to write a block with one that
 it may not write.
 
@@ -260,7 +299,9 @@ it may not write.
   note say, and the card is checked after each step. The `not granted` lines, the times, the totals
   and the lines that name unplaced fields are compared with the design.
 - **That a field that's too wide, or a clash, is always given as that,** and so is called final.
-- **That a sector grants no more than its transactions need.**
+- **That a sector grants no more than its transactions need,** without `--grant-unused`.
+- **That `--grant-unused` doesn't affect the search or any failure.** Generated designs are run with
+  it and without it, and only the lines about grants may differ.
 - **That a layout is found and is quick, and that the least used fields are named if it isn't.** On
   designs of up to six fields, the tests compare the search with trying every choice, with `--keep`
   and without it. On cards of up to 256 sectors, or 1,000 with `--keep`, the scripts in test/ and slow/
