@@ -237,12 +237,15 @@ On generated cards that are 94% full, and whose best layout is known, the total 
 So raise the effort for a design with thousands of fields or transactions.
 
 ## What's proved
-The proofs begin at the design and the issued map that the parsers return, and end before the text is
-formatted. They don't rule out a panic. They hold with or without `--keep` and
-`--grant-unused`.
+The proofs cover what happens after the options, the design and MAP have been read, and before the
+answer is turned into text. They hold with or without `--keep` and `--grant-unused`. They don't rule
+out a panic, which stops the command with an error.
 
-**These rules are checked on every run,** before a map is printed. It's proved that no layout reaches
-the printer unless it meets them, and the program would stop with a panic if the search proposed one.
+They take MAP on trust. If it's cut short, or has a blank line inside it, the fields after that point
+count as new and may move. So check that the `add` lines name only fields that really are new.
+
+**These rules are checked on every run,** before a map is printed. It's proved that a layout that
+breaks one is never printed. If the search proposed such a layout, the command would panic.
 - No station can read or write a field that it was denied.
 - Fields that must change together are in one block.
 - Every field is inside one block that the card has, and no two overlap.
@@ -250,14 +253,20 @@ the printer unless it meets them, and the program would stop with a panic if the
 - With `--keep`, every field of MAP is at exactly the bits that it had, and no other field is on
   them. A new field in a kept block comes after its last kept bit.
 
-**`--grant-unused` widens the grants after that check.** It's proved that:
-- The grants are widened just if the option was given, and the rules above still hold.
-- No field moves, and no transaction's steps change.
-- A station is then only kept from reading or writing a field if it's denied that for some field in
-  the same sector.
+The rules about access are true of the new map. An issued card has its old access until you apply the
+`grant` lines, and those are only tested.
 
-**These are checked whenever no layout is found,** in the same way, before any field is named. The
-check looks at the best card that the search found, which isn't printed.
+**`--grant-unused` widens the grants after that check.** It's proved that this step runs if you give
+the option, and not otherwise, and that after it:
+- The rules above still hold.
+- No field has moved, and no transaction's steps have changed.
+- A station can read a sector if all of the sector's fields allow it to, and likewise for writing. So
+  a permission that only some of them allow isn't granted.
+
+That the printed map shows the widened grants is only tested.
+
+**These are checked whenever no layout is found,** in the same way, before any field is named as
+unplaced. The check looks at the best card that the search found, which isn't printed.
 - At least one field is named, and none twice.
 - The fields that aren't named are all on that card. No block holds more bits than it has, no
   `together` line is split, and no station needs a sector that would give it denied access.
@@ -272,17 +281,19 @@ It's also proved that the command then prints no map, writes to standard error a
 that the line `No layout exists for this design.` is never chosen for a design that has a layout.
 
 **Before it says `No layout keeps this map.`,** the command checks the first problem that it lists,
-and would panic if that weren't real. It's proved that no layout then keeps the map, by the rules
-above, and that the command prints no map and exits with 1.
+and would panic if that weren't real. It's proved that no layout then meets all of the rules for a
+printed map, and that the command prints no map and exits with 1. Those rules don't let a new field
+use a gap between kept ones.
 
-**These are proved of the lists,** for any layout:
-- A transaction reads and writes the blocks of the fields that it names, and writes no other.
+**These are proved of each station's read and write list,** for any layout:
+- A transaction reads the block of each field in its `read` list, writes the block of each field in
+  its `write` list, and writes no other.
 - If a block that's written holds a field that the transaction doesn't write, it's read too. A
   block is read only for that, or for a field that the transaction reads.
 - Every sector that a transaction uses is opened, and no other.
 - No sector is opened twice, and no block is read twice or written twice.
-- Blocks are written in the order of the last field that's named in each. So the field that's named
-  last is changed by the last write, and by no earlier one.
+- Blocks are written in the order of the `write` list, each at the last of its fields there. So the
+  list's last field is changed by the last write, and by no earlier one.
 
 For any layout that's printed, it's also proved that the card allows each step, and that no
 station is told to open a sector with a field that it may not read, or to write a block with one that
