@@ -1,5 +1,84 @@
 # Reviews
 
+## 2027-01-09, second review, at cd26036
+**One bug was found.** It makes taps slower, and loses no data.
+
+### Bug: with `--keep`, new fields are scattered over kept blocks when a free block would be quicker
+NOTES.md says that with `--keep` the search doesn't miss the best answer on a design of up to six
+fields, and the ticket for `--keep` asked for that. It does miss it. This is season1.card:
+
+    card 8 sectors 3 blocks 16 bytes
+    station office
+    field member 9 bytes write office
+    field name 10 bytes write office
+    field phone 12 bytes write office
+
+season2.card is the same, and then:
+
+    field loan 4 bytes write office
+    field rate 2 bytes write office
+    field due 2 bytes write office
+    transaction lend at office taps 40 read loan rate due write loan rate due
+
+Run `tmp/main season1.card > season1.map`, and then `tmp/main --keep season1.map season2.card`.
+- **The right answer** has the three new fields in block 1.0. `lend` then takes one open, one read
+  and one write, which is 17 ms, and 680 ms in all. `--effort 100` prints that.
+- **The program** puts `rate` and `due` in block 0.1, and `loan` in block 0.2. `lend` takes 28 ms, and
+  1,120 ms in all. The exit code is 0.
+
+**With more kept blocks it's worse, and no effort mends it.** Make season1.card
+`card 16 sectors 3 blocks 16 bytes`, `station office`, and twelve lines `field old1 12 bytes write
+office`, for `old1` to `old12`. For season2.card, add `loan`, `rate`, `due` and `paid`, each
+`4 bytes write office`, and:
+
+    transaction lend at office taps 40 read loan rate due paid write loan rate due paid
+
+- **The right answer** has all four in block 4.0, for 17 ms and 680 ms in all. The program prints
+  that, around the same MAP, if `together loan rate due paid` is added.
+- **The program** puts them in four blocks of two sectors, and leaves 12 sectors empty. `lend` takes
+  56 ms and four writes, and 2,240 ms in all. The time is the same at `--effort` 100, 1000, 10000 and
+  65535.
+
+NOTES.md allows a miss on 16 fields, but here the only tap takes 3.3 times as long as it needs to,
+and once those cards are issued, `--keep` holds the fields there for good.
+
+On six fields the miss is rare: about 1 in 10,000 random designs with a MAP, even at `--effort 1`.
+On larger cards of the second example's shape it's the rule. With 6, 12 or 24 kept fields of 9 to 12
+bytes, and four new ones of 2 to 4 bytes, 29 of 30 designs missed the 17 ms, and 28 still did at
+`--effort 1000`.
+
+### What was tried
+- 300,000 designs of six fields, mostly at `--effort 1`, against a separate model that tries every
+  layout. They had tight blocks, up to about 40 transactions, repeated ones, and huge or equal `taps`.
+  Only designs with a MAP missed the best. No layout was missed, and the least used fields were always
+  the ones named. 5,600 designs of nine fields, at the default effort, all got the best answer.
+- 2,000 runs of up to five seasons, with 15 to about 60 fields, lines reordered each season, and
+  `--grant-unused` on and off. One simulated card was updated by the `grant` and `add` lines alone, and
+  given every tap. No data was lost, no step was refused, and no denied access was granted.
+- examples/cocoa.card with 228 sets of new fields. Each new tap took the least time.
+- Empty paths, folders, `--keep -`, the design and MAP swapped or both on standard input, a full disk,
+  a design with no fields, the largest card, odd numbers, and odd bytes in names and comments.
+- 14 large designs, with chains of 4,000 `together` lines, 7,000 one-bit fields, or 200 transactions
+  that each write all of 200 fields. 12 took under 10 seconds. The other two didn't fit their cards,
+  and took 22 s and 29 s, a little over README.md's 20.
+
+### For the owner to decide
+These are besides the four in the review below.
+
+1. **A larger `card` line is taken on trust.** MAP doesn't record the card's size. Issue
+   examples/cocoa.card, change it to `card 16 sectors 3 blocks 32 bytes`, and add
+   `field photo 14 bytes read cashier write office` and
+   `transaction snap at office taps 1 write name photo`. `--keep` exits with 0, and under "Changes to
+   issued cards" adds `photo` at bits 128-239 of a block that has 128 bits on those cards. Should a
+   map record its card, so that this can be refused?
+
+2. **Using a permission that a field always had can leave the map impossible to keep.** This is the
+   first question below, but it needs no `--grant-unused`, and it's common. In 1,000 of the runs above,
+   later seasons added fields and transactions, and never changed a permission. 829 ended in
+   `No layout keeps this map.`, because fields `have to share` a sector. In the other 1,000, every
+   permission had a transaction with `taps 0`, and none ended that way. Should fields with different
+   permissions get different sectors while some are free?
+
 ## 2027-01-09, at 4fad9fd
 **No bug was found.**
 
