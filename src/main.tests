@@ -294,6 +294,49 @@ test "a map that can't be read or has a mistake exits with 2, and is named" with
   })
 }
 
+fn map_mistake(message: Str) -> CommandResult {
+  CommandResult { exit_code: 2, stderr: "cardmap: issued.map: {message}\n" }
+}
+
+// What was printed for the cocoa example before maps had a card line.
+fn old_cocoa_map() -> Text {
+  cocoa_map().replace("  card 8 sectors 3 blocks 16 bytes  14 fields\n", "")
+}
+
+test "a map that's cut short is refused" with scenarios {
+  with_tool(() => {
+    (start, _) = cocoa_map().cut_text("               bits 32-55  last_grams")
+    expect run_keeping(start, cocoa.utf8_lossy())
+      == map_mistake("line 2: expected 14 fields, but the map lists 6")
+  })
+}
+
+test "a map with a blank line inside it is refused" with scenarios {
+  with_tool(() => {
+    expect run_keeping(old_cocoa_map().replace("  sector 2", "\n  sector 2"), cocoa.utf8_lossy())
+      == map_mistake("line 10: the map goes on after the blank that ends it, at line 9")
+  })
+}
+
+test "two seasons in one file are refused" with scenarios {
+  input = cocoa.utf8_lossy() + "field village 2 bytes read scale grader cashier write office\n"
+  with_tool(() => {
+    both = old_cocoa_map() + run_keeping(old_cocoa_map(), input).stdout
+    expect run_keeping(both, input) == map_mistake("line 63: there's already a card map, at line 1")
+  })
+}
+
+test "--keep can't be given twice, though other options can" with scenarios {
+  input = cocoa.utf8_lossy()
+  first = each("--keep later.map", "--keep=issued.map")
+  with_tool(() => {
+    scenarios.write_file("later.map", cocoa_map())
+    expect run_keeping(cocoa_map(), input, first)
+      == CommandResult { exit_code: 2, stderr: "cardmap: --keep was given twice (see --help)\n" }
+    expect run_command("--effort 1 --effort 10", input: input).stdout == cocoa_map()
+  })
+}
+
 fn refusal(problems: [Str]) -> CommandResult {
   heading = "the design doesn't suit the issued cards. Found {problems.size.with_noun("problem")}:"
   stderr = "cardmap: {heading}\n  {problems.join("\n  ")}\nNo layout keeps this map.\n"
