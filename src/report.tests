@@ -74,6 +74,32 @@ test "last season's fields are printed where they were, and each change is liste
   expect print_layout(given, output, grants_unused) == output.replace(changes.join("\n"), "  none")
 }
 
+// Returns the text with the slips that saving or editing a file can bring. A cut leaves the first
+// two lines, since the heading alone is a map with no fields.
+fn damaged_copies(text: Str) -> List<Text> {
+  lines = text.lines().map(line => "{line}\n")
+  var copies = List<Text>()
+  for at in 1..lines.size {
+    (before, after) = (lines[..at].join(""), lines[at + 1..].join(""))
+    copies.push(before + lines[at])
+    copies.push(before + after)
+    copies.push("{before} \n\n{lines[at]}{after}")
+  }
+
+  copies
+}
+
+test "however a saved map is damaged, it's refused or gives every issued field" (seed: u64) {
+  (_, given) = sample(seed)
+  old_output = print_layout(last_season(given, seed), none) else return
+  output = print_layout(given, old_output) else return
+  whole = parse_map(output) else panic("it reads back")
+  both_seasons = ["", "\n", "\u{feff}"].map(between => old_output + between + output)
+  for text in damaged_copies(output) + both_seasons {
+    if (parse_map(text) catch _ { none }) is some(map) { expect map.slots == whole.slots }
+  }
+}
+
 test "the printed map gives each field its own bits, and no station a denied right" (seed: u64) {
   (meant, printed) = print_sample(seed, grants_unused: each(false, true)) else return
   expect printed.slots.size == meant.fields.size
