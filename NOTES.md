@@ -22,6 +22,8 @@
 9. I'm never told that no layout keeps the map when one does, by the rules for placing new fields.
 10. `--grant-unused` changes grants alone. Every field is at the same bits, every tap has the same
     steps and time, and a design that fails does so in the same way. Rules 1 to 9 hold too.
+11. A MAP with a `card` line is never used with another number of fields.
+12. Maps that were printed with no `card` line still serve as MAP.
 
 ## Other rules
 - When not all of the fields fit, those whose uses add up to the least are named, and among such
@@ -58,6 +60,9 @@ With `--keep MAP`:
   design's do, and have no comments. Sectors, blocks and fields may come in any order, but a block
   is under its own sector. One bit is `bit 5` or `bits 5-5`. A number of 2^56 or more, which is far
   outside any card, is a line in another form.
+- The `card` line is optional, comes only just under `Card map`, and may have singular or plural
+  words. It's printed with the design's card and its number of fields, singular words for 1, and no
+  commas.
 - A MAP that can't be read, has no card map, has a line in another form, gives a sector, block or
   field twice, or has fields that overlap is a mistake in the input (exit 2).
 - In a kept block, new fields follow the last kept bit: first those that aren't whole bytes, then

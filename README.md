@@ -41,6 +41,7 @@ A tap may end between two writes. Opening a sector takes 6 ms, reading a block 3
 That design prints:
 
     Card map
+      card 4 sectors 2 blocks 8 bytes  4 fields
       sector 0  read: office scale  write: office
         block 0.0  bits 0-31  member
       sector 1  read: scale  write: scale
@@ -115,6 +116,7 @@ Lay it out around the issued cards, and save the output in a new file:
 Now season2.map holds:
 
     Card map
+      card 4 sectors 2 blocks 8 bytes  6 fields
       sector 0  read: office scale grader  write: office
         block 0.0  bits 0-31   member
                    bits 32-47  village

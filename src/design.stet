@@ -14,6 +14,15 @@ pub fn Card.block_bits(self) -> Int { 8 * @block_bytes }
 // The largest card has more bits than an Int can count.
 pub fn Card.bits(self) -> i128 { i128(@sectors) * @blocks_per_sector * @block_bits() }
 
+// Returns the card as a design's first line has it.
+pub fn Card.line(self) -> Text {
+  "card {amount(@sectors, "sector")} {amount(@blocks_per_sector, "block")}"
+    + " {amount(@block_bytes, "byte")}"
+}
+
+// Returns a number and its unit, with no commas, so that it can be read back.
+pub fn amount(count: Int, unit: Str) -> Text { count.with_noun(unit).replace(",", "") }
+
 // Who may read and who may write. Every other station is denied.
 pub data Access { readers: Set<StationId> = Set(), writers: Set<StationId> = Set() }
 

@@ -23,8 +23,16 @@ pub fn Grant.of(design: Design, access: Access) -> Grant {
   }
 }
 
+// What a map says of itself under its heading: the card that it's for, and how many fields it has.
+pub data CardLine { card: Card, field_count: Size, line_number: Int }
+
 // An empty map keeps nothing, as when no cards have been issued.
-pub data IssuedMap { slots: Map<Text, Slot> = Map(), grants: Map<Size, Grant> = Map() }
+pub data IssuedMap {
+  // Older maps have none, and one that's written by hand needn't.
+  card_line: CardLine? = none,
+  slots: Map<Text, Slot> = Map(),
+  grants: Map<Size, Grant> = Map(),
+}
 
 // The design's fields that are on the issued cards. Its other fields are new.
 pub type KeptFields = Map<FieldId, Slot>

@@ -42,6 +42,7 @@ const small = """
 test "prints the card map and each station's list" with scenarios {
   expected = """
     Card map
+      card 4 sectors 2 blocks 4 bytes  5 fields
       sector 0  read: office scale  write: office
         block 0.0  bits 0-31  member
       sector 1  read: scale  write: scale
@@ -253,6 +254,7 @@ test "a transaction may write only some of a together line's fields" with scenar
     """
   stdout = """
     Card map
+      card 1 sector 1 block 16 bytes  2 fields
       sector 0  read: scale  write: scale
         block 0.0  bits 0-15   sacks
                    bits 16-47  grams
@@ -285,7 +287,7 @@ test "a map that can't be read or has a mistake exits with 2, and is named" with
       (run_command("--keep issued.map", input: input), "no such file or folder"),
       (run_keeping(input, input), "there's no card map in it"),
       (
-        run_keeping(cocoa_map().replace("32-47", "31-46"), input),
+        run_keeping(old_cocoa_map().replace("32-47", "31-46"), input),
         "line 4: expires overlaps member_id",
       ),
     ] {
@@ -301,6 +303,19 @@ fn map_mistake(message: Str) -> CommandResult {
 // What was printed for the cocoa example before maps had a card line.
 fn old_cocoa_map() -> Text {
   cocoa_map().replace("  card 8 sectors 3 blocks 16 bytes  14 fields\n", "")
+}
+
+test "the card line has singular words for 1 and no commas, and reads back" with scenarios {
+  (card, count, fields) = each(
+    ("card 1 sector 1 block 1 byte", 1, "1 field"),
+    ("card 4294967295 sectors 1000 blocks 1024 bytes", 0, "0 fields"),
+  )
+  input = "{card}\n{"field a 1 bit".repeat(count)}"
+  with_tool(() => {
+    map = run_command("", input: input).stdout
+    expect map.starts_with("Card map\n  {card}  {fields}\n")
+    expect run_keeping(map, input).exit_code == 0
+  })
 }
 
 test "a map that's cut short is refused" with scenarios {
@@ -449,6 +464,7 @@ test "two new fields join the cocoa example, and nothing moves" with scenarios {
   changes = "  add    block 0.0  village\n  add    block 2.0  scale_id\n"
   with_tool(() => {
     expected = cocoa_map()
+      .replace("14 fields", "16 fields")
       .replace(
         "bit 48      is_organic\n",
         "bit 48      is_organic\n               bits 56-71  village\n",
@@ -459,6 +475,7 @@ test "two new fields join the cocoa example, and nothing moves" with scenarios {
       .replace("member_id expires\n", "member_id expires village\n")
       .replace("last_weighed sack_count\n", "last_weighed sack_count scale_id\n")
     expect run_keeping(cocoa_map(), input) == CommandResult { stdout: expected }
+    expect run_keeping(old_cocoa_map(), input) == CommandResult { stdout: expected }
 
     // The whole output serves as the next map.
     expect run_keeping(expected, input)
@@ -484,6 +501,7 @@ test "a map that's written by hand keeps its numbers, and a new sector gets a gr
     """
   stdout = """
     Card map
+      card 3 sectors 2 blocks 8 bytes  2 fields
       sector 0  read: office  write: office
         block 0.0  bits 0-15  pin
       sector 2  read: office scale  write: office
@@ -527,6 +545,7 @@ test "new fields fill a kept block, whose sector gets a new reader" with scenari
     """
   stdout = """
     Card map
+      card 1 sector 1 block 8 bytes  4 fields
       sector 0  read: scale grader  write: scale
         block 0.0  bits 0-23   grams
                    bits 24-33  sacks
@@ -600,8 +619,9 @@ test "a retired field keeps its bits, and a write to its block keeps its data" w
     Uses 1 block in 1 of 1 sector. Total time for 40 taps: 680 ms.
 
     """
+  map = weighed_map.replace("map\n", "map\n  card 1 sector 1 block 8 bytes  2 fields\n")
   with_tool(() => {
-    expect run_keeping(weighed_map, input) == CommandResult { stdout: "{weighed_map}\n{rest}" }
+    expect run_keeping(weighed_map, input) == CommandResult { stdout: "{map}\n{rest}" }
   })
 }
 
@@ -622,6 +642,7 @@ const unaudited = """
 // What's printed for it without --grant-unused.
 const narrow_output = """
   Card map
+    card 4 sectors 2 blocks 8 bytes  3 fields
     sector 0  read: office scale  write: office
       block 0.0  bits 0-31  member
     sector 1  read: scale  write: scale
@@ -653,6 +674,7 @@ const narrow_output = """
 
 const wide_output = """
   Card map
+    card 4 sectors 2 blocks 8 bytes  3 fields
     sector 0  read: office scale auditor  write: office
       block 0.0  bits 0-31  member
     sector 1  read: office scale auditor  write: office scale
@@ -711,6 +733,7 @@ test "a retired field's permissions are granted, and a field with none gets none
     """
   stdout = """
     Card map
+      card 3 sectors 1 block 2 bytes  3 fields
       sector 0  read: office scale  write: office
         block 0.0  bits 0-15  member
       sector 1  read: office scale  write: scale
@@ -746,6 +769,7 @@ test "a permission that another field in the sector denies stays ungranted" with
     """
   stdout = """
     Card map
+      card 4 sectors 2 blocks 4 bytes  2 fields
       sector 0  read: scale office  write: scale
         block 0.0  bits 0-31  grams
         block 0.1  bits 0-31  pin

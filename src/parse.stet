@@ -1,8 +1,8 @@
 // Reads a design from its text, which has one statement on each line.
 part parse_map
 
-import ./design { Access, Card, Count, Design, Field, FieldId, StationId, Transaction }
-import ./issued { Grant, IssuedMap, Slot }
+import ./design { Access, Card, Count, Design, Field, FieldId, StationId, Transaction, amount }
+import ./issued { CardLine, Grant, IssuedMap, Slot }
 import ./layout { Address, Place }
 
 pub data Mistake { line_number: Int, message: Text }

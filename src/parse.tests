@@ -242,6 +242,35 @@ test "a mistake in a map is given with its line" {
   expect parse_map(sample_map.replace(right, wrong)) fails Mistake { line_number, message }
 }
 
+const carded_map =
+  sample_map.replace("map\n", "map\n  card 3 sectors 6 blocks 16 bytes  3 fields\n")
+
+test "a card line may have any spacing, and singular or plural words" {
+  text = carded_map
+    .replace(" ", each(" ", "\t "))
+    .replace("s 6", each("s 6", " 6"))
+    .replace("fields", each("field", "fields"))
+  card = Card { sectors: 3, blocks_per_sector: 6, block_bytes: 16 }
+  expect parse_map(text)?.card_line == CardLine { card, field_count: 3, line_number: 2 }
+  expect parse_map(text)?.slots == parse_map(sample_map)?.slots
+}
+
+test "a card line comes just under the heading, and has all of its parts" {
+  again = "\ncard 3 sectors 6 blocks 16 bytes 3 fields"
+  (right, wrong, line_number, message) = each(
+    ("3 fields", "1 field", 2, "expected 1 field, but the map lists 3"),
+    ("3 fields", "1500 fields", 2, "expected 1500 fields, but the map lists 3"),
+    ("3 fields", "", 2, "expected the number of fields, but the line ends"),
+    ("3 fields", "1,500 fields", 2, "expected the number of fields, but found \"1,500\""),
+    ("3 fields", "3", 2, "expected fields, but the line ends"),
+    ("3 fields", "3 fields # new", 2, "expected the end of the line, but found \"#\""),
+    ("6 blocks", "0 blocks", 2, "expected a number from 1 to 4294967295, but found \"0\""),
+    ("3 fields", "3 fields{again}", 3, "expected sector or block, but found \"card\""),
+    ("photo", "photo{again}", 7, "expected bit or bits, but found \"card\""),
+  )
+  expect parse_map(carded_map.replace(right, wrong)) fails Mistake { line_number, message }
+}
+
 test "no text makes the map's reader panic" (text: Text) {
   _ = parse_map("{sample_map}\n{text}") catch _ {}
 }

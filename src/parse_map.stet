@@ -12,13 +12,21 @@ pub fn parse_map(text: Str) -> IssuedMap? {
     var words = Words { items: line.words().list() }
     {
       check_is_one_line(line)
-      if index > heading { parser.add_line(edit words, index + 1) }
+      if index == heading { continue }
+      if index == heading + 1 and words.peek() == "card" {
+        parser.add_card_line(edit words, index + 1)
+      } else {
+        parser.add_line(edit words, index + 1)
+      }
+
+      if not words.is_done() { fail words.expected("the end of the line") }
     } catch problem {
       fail Mistake { line_number: index + 1, message: problem.message }
     }
   }
 
   parser.check_overlaps()
+  parser.check_field_count()
   parser.issued
 }
 
@@ -38,8 +46,15 @@ fn MapParser.add_line(edit self, edit words: Words, line_number: Int) {
     if words.skip("block") { @add_block(edit words) }
     @add_field(edit words, line_number)
   }
+}
 
-  if not words.is_done() { fail words.expected("the end of the line") }
+// card 8 sectors 3 blocks 16 bytes  14 fields
+fn MapParser.add_card_line(edit self, edit words: Words, line_number: Int) {
+  card = parse_card(edit words)
+  field_count = map_number(words.peek()) else fail words.expected("the number of fields")
+  words.at += 1
+  if not words.skip_unit("field") { fail words.expected("fields") }
+  @issued.card_line = CardLine { card, field_count, line_number }
 }
 
 // sector 0  read: office scale  write: office
@@ -133,4 +148,11 @@ fn MapParser.check_overlaps(self) {
     names = [slots[at - 1].key, slots[at].key].sorted_by(name => @line_numbers[name])
     fail Mistake { line_number: @line_numbers[names[1]], message: "{names[1]} overlaps {names[0]}" }
   }
+}
+
+fn MapParser.check_field_count(self) {
+  line = @issued.card_line else return
+  if @issued.slots.size == line.field_count { return }
+  message = "expected {amount(line.field_count, "field")}, but the map lists {@issued.slots.size}"
+  fail Mistake { line_number: line.line_number, message }
 }

@@ -16,6 +16,8 @@ pub data Listing {
 }
 
 pub data Printed {
+  // The sectors, blocks, bytes and fields on the card line.
+  card_line: List<Int> = [],
   // Each is (sector, action, station).
   rights: Set<(Text, Text, Text)> = Set(),
   slots: Map<Text, Slot> = Map(),
@@ -51,6 +53,9 @@ fn Printed.read_map(edit self, text: Str) {
     words = line.words().list()
     match words {
       ["Card", "map"] => {}
+      ["card", sectors, _, blocks, _, bytes, _, fields, _] => {
+        @card_line = [sectors, blocks, bytes, fields].map(digits => number(digits))
+      }
       ["sector", name, "read:", ..] => {
         sector = name
         @add_rights(sector, words[2..])

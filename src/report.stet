@@ -2,7 +2,7 @@
 import unicode
 import ./bundles { Right }
 import ./conflict { Conflict, Exposure, Overflow, cannot_be_kept }
-import ./design { Access, Design, FieldId, StationId, Transaction }
+import ./design { Access, Design, FieldId, StationId, Transaction, amount }
 import ./failure { NoLayout, Unplaced, has_no_layout, is_truthful }
 import ./issued { Grant, IssuedMap, keeps }
 import ./layout { Address, Layout, is_sound }
@@ -34,7 +34,7 @@ type Report {
 }
 
 fn Report.add_map(edit self) {
-  @text.add("Card map\n")
+  @text.add("Card map\n  {@design.card.line()}  {amount(@design.fields.size, "field")}\n")
   blocks = @contents.keys().sorted_by(address => address.block).group_by(address => address.sector)
   for sector in @layout.grants.keys().sorted() {
     @text.add("  {@sector_line(sector)}\n")

@@ -120,6 +120,13 @@ test "the printed map gives each field its own bits, and no station a denied rig
   }
 }
 
+test "the printed map gives the design's card and its number of fields" (seed: u64) {
+  (meant, printed) = print_sample(seed, grants_unused: each(false, true)) else return
+  card = meant.card
+  expect printed.card_line
+    == [Int(card.sectors), Int(card.blocks_per_sector), Int(card.block_bytes), meant.fields.size]
+}
+
 test "the printed map has each together line's fields in one block" (seed: u64) {
   (meant, printed) = print_sample(seed, grants_unused: each(false, true)) else return
   for group in meant.groups {

@@ -84,6 +84,16 @@ grep -qx '  none' next
 slots map > kept
 slots next | cmp - kept
 
+# A map that's cut short is refused, with both numbers of fields.
+head -n 5000 map > cut.map
+code=0
+"$PROGRAM" --keep cut.map season.card > next 2> problems || code=$?
+test "$code" = 2
+test ! -s next
+count=$(grep -c '^field' season.card)
+listed=$(grep -cE ' bits? [0-9]' cut.map)
+test "$(cat problems)" = "cardmap: cut.map: line 2: expected $count fields, but the map lists $listed"
+
 # On a card with half of the sectors, each field of the other half is a problem.
 sed 's/^card 1000 /card 500 /' season.card > half.card
 code=0
