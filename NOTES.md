@@ -56,8 +56,8 @@
 - Sectors that aren't on the map are unused, and grant nothing.
 
 With `--keep MAP`:
-- Only the lines from the first `Card map` to the next blank line, or the end, count. They end as a
-  design's do, and have no comments. Sectors, blocks and fields may come in any order, but a block
+- The map is the lines from `Card map` to the next blank line, or the end. They end as a design's
+  do, and have no comments. Sectors, blocks and fields may come in any order, but a block
   is under its own sector. One bit is `bit 5` or `bits 5-5`. A number of 2^56 or more, which is far
   outside any card, is a line in another form.
 - The `card` line is optional, comes only just under `Card map`, and may have singular or plural
@@ -65,6 +65,8 @@ With `--keep MAP`:
   commas.
 - A MAP that can't be read, has no card map, has a line in another form, gives a sector, block or
   field twice, or has fields that overlap is a mistake in the input (exit 2).
+- `--keep` is refused a second time even for the same file. Other options may be repeated, and the
+  last counts.
 - In a kept block, new fields follow the last kept bit: first those that aren't whole bytes, then
   the whole bytes, from the next start of a byte, each kind in the design's order. Unused bits before
   the last kept bit stay unused, and don't count as room.

@@ -165,8 +165,19 @@ the whole bytes, from the next start of a byte. Gaps before that bit aren't used
 blocks take the lowest unused numbers. Grants come from today's design and options, so they may
 shrink as well as grow.
 
-Only MAP's lines from `Card map` to the next blank line count. You can write them by hand in the same
-form, with any spacing, skipped numbers or unused bits.
+The map in MAP is the lines from `Card map` to the next blank line. You can write them by hand in the
+same form, with any spacing, skipped numbers or unused bits, and with or without the `card` line.
+
+The command exits with 2 and prints no map if:
+- MAP lists another number of fields than its `card` line says, as when it's cut short.
+- The map goes on after a blank line, so that the next line starts with the word `card`, `sector`,
+  `block`, `bit` or `bits`.
+- MAP has a second `Card map` line, as when two seasons are saved in one file.
+- `--keep` is given twice.
+
+**A MAP with no `card` line can't be checked for a cut or for its card's size.** Older versions
+printed none, and a cut just after `Card map` leaves none. With such a MAP, check that the `add` lines
+name only fields that really are new, and that the design's card is no larger than the issued ones.
 
 If MAP can't be kept there's no map, and standard error has a line for each problem. Deleting `sacks`
 from season2.card gives:

@@ -29,6 +29,13 @@ const no_layout = 1
 const bad_input = 2
 const output_lost = 3
 
+// std/cli takes the last of a repeated option, and can't be told to refuse just one.
+fn is_keep_repeated() -> Bool {
+  args = Env.args()
+  operands_start = args.find_where(arg => arg == "--") else args.size
+  args[..operands_start].count(arg => arg == "--keep" or arg.starts_with("--keep=")) > 1
+}
+
 fn read_text(file: cli.FileOrDash?) -> Text {
   // Only a comment can have anything but ASCII, so its encoding doesn't matter.
   io.reader_or_stdin(file?.path()).read_all().utf8_lossy()
@@ -68,6 +75,10 @@ fn main() -> u8 {
   claim never uses Stdout except [io.with_stdout, cli.read, cli.report]
 
   options = cli.read<Options>("cardmap") catch e { return cli.report(e) }
+  if is_keep_repeated() {
+    return cli.report(cli.invalid("cardmap", "--keep was given twice"))
+  }
+
   text = read_text(options.file) catch e { return io.report(bad_input, "cardmap: {e}") }
   design = parse(text) catch mistake {
     message = system.unquoted_line(mistake.message)

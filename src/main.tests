@@ -349,6 +349,10 @@ test "--keep can't be given twice, though other options can" with scenarios {
     expect run_keeping(cocoa_map(), input, first)
       == CommandResult { exit_code: 2, stderr: "cardmap: --keep was given twice (see --help)\n" }
     expect run_command("--effort 1 --effort 10", input: input).stdout == cocoa_map()
+
+    // After --, it's the design's name.
+    scenarios.write_file("--keep", input)
+    expect run_command("--keep issued.map -- --keep").exit_code == 0
   })
 }
 

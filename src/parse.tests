@@ -188,10 +188,26 @@ test "a map may skip numbers and bits, and come in any order" {
 
 test "only the card map's lines count, however they're spaced" {
   before = each("", "\u{feff}", "Season 1\rbit 3\n\n")
-  after = each("", "\n", "\n \t\nCard map\n  sector 2\rStation scale\n")
+  after = each("", "\n", "\n \t\nsectors in use\n  sector 2\rStation scale\n")
   text =
     (before + sample_map + after).replace(" ", each(" ", "\t ")).replace("\n", each("\n", "\r\n"))
   expect parse_map(text) == parse_map(sample_map)
+}
+
+test "a line of a map can't be the next after the blank that ends it" {
+  word = each("card", "sector", "block", "bit", "bits")
+  expect parse_map("{sample_map}\n\n \t\n  {word}{each("", "\t3")}") fails Mistake {
+    line_number: 9,
+    message: "the map goes on after the blank that ends it, at line 7",
+  }
+}
+
+test "a second heading is refused wherever it is" {
+  (between, line_number) = each(("", 8), ("\n", 9), ("\nStation lab\n\u{feff}", 10))
+  expect parse_map("Season 1\n{sample_map}\n{between} Card\tmap\r\n") fails Mistake {
+    line_number,
+    message: "there's already a card map, at line 2",
+  }
 }
 
 expect parse_map("Card map") == IssuedMap {}

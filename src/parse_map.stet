@@ -4,11 +4,16 @@ part of parse
 // Returns none if the text has no card map.
 pub fn parse_map(text: Str) -> IssuedMap? {
   lines = text.trim_prefix("\u{feff}").lines()
-  heading = try lines.find_where(line => line.words().list() is ["Card", "map"])
+  heading = try lines.find_where(is_heading)
+  check_is_only_map(lines, heading)
   var parser = MapParser {}
   for index in heading..lines.size {
     line = lines[index]
-    if line.is_blank() { break }
+    if line.is_blank() {
+      check_has_ended(lines, index)
+      break
+    }
+
     var words = Words { items: line.words().list() }
     {
       check_is_one_line(line)
@@ -28,6 +33,28 @@ pub fn parse_map(text: Str) -> IssuedMap? {
   parser.check_overlaps()
   parser.check_field_count()
   parser.issued
+}
+
+// Files that are joined may each start with a byte-order mark.
+fn is_heading(line: Str) -> Bool {
+  line.trim_prefix("\u{feff}").words().list() is ["Card", "map"]
+}
+
+fn check_is_only_map(lines: [Str], heading: Size) {
+  for index in heading + 1..lines.size {
+    if not is_heading(lines[index]) { continue }
+    message = "there's already a card map, at line {heading + 1}"
+    fail Mistake { line_number: index + 1, message }
+  }
+}
+
+// If more of the map followed the blank line, its fields would be taken as new.
+fn check_has_ended(lines: [Str], blank: Size) {
+  gap = lines[blank..].find_where(line => not line.is_blank()) else return
+  if lines[blank + gap].words().list() is ["card" | "sector" | "block" | "bit" | "bits", ..] {
+    message = "the map goes on after the blank that ends it, at line {blank + 1}"
+    fail Mistake { line_number: blank + gap + 1, message }
+  }
 }
 
 type MapParser {
