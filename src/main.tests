@@ -356,6 +356,40 @@ test "--keep can't be given twice, though other options can" with scenarios {
   })
 }
 
+fn larger_card(card: Str) -> CommandResult {
+  issued = "card 8 sectors 3 blocks 16 bytes"
+  map_mistake("line 2: the design's \"{card}\" asks for more than the issued \"{issued}\"")
+}
+
+test "a photo isn't added at bits that the issued cards don't have" with scenarios {
+  input = cocoa.utf8_lossy().replace("3 blocks 16 bytes", "3 blocks 32 bytes")
+    + "field photo 14 bytes read cashier write office\n"
+    + "transaction snap at office taps 1 write name photo\n"
+  with_tool(() => {
+    expect run_keeping(cocoa_map(), input) == larger_card("card 8 sectors 3 blocks 32 bytes")
+  })
+}
+
+test "any one greater number is refused, before the map is found not to fit" with scenarios {
+  card = each(
+    "card 9 sectors 3 blocks 16 bytes",
+    "card 1 sector 4 blocks 16 bytes",
+    "card 8 sectors 1 block 1024 bytes",
+  )
+  input = cocoa.utf8_lossy().replace("card 8 sectors 3 blocks 16 bytes", card)
+  with_tool(() => { expect run_keeping(cocoa_map(), input) == larger_card(card) })
+}
+
+test "a smaller card is used, and so is any card if the map has no card line" with scenarios {
+  (smaller, larger) = ("card 5 sectors 2 blocks 16 bytes", "card 9 sectors 4 blocks 17 bytes")
+  with_tool(() => {
+    for (map, card) in [(cocoa_map(), smaller), (old_cocoa_map(), larger)] {
+      ran = run_keeping(map, cocoa.utf8_lossy().replace("card 8 sectors 3 blocks 16 bytes", card))
+      expect ran.exit_code == 0 and ran.stdout.starts_with("Card map\n  {card}  14 fields\n")
+    }
+  })
+}
+
 fn refusal(problems: [Str]) -> CommandResult {
   heading = "the design doesn't suit the issued cards. Found {problems.size.with_noun("problem")}:"
   stderr = "cardmap: {heading}\n  {problems.join("\n  ")}\nNo layout keeps this map.\n"
