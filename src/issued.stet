@@ -91,6 +91,17 @@ spec fn follows_kept_bits(issued: IssuedMap, place: Place) -> Bool {
   }
 }
 
+// Every field is at bits that the issued cards have, if the map says what card they are.
+pub spec fn is_on_issued_cards(design: Design, issued: IssuedMap, layout: Layout) -> Bool {
+  if issued.card_line is some(line) {
+    every id, place in layout.places {
+      place.address.sector < line.card.sectors
+        and place.address.block < line.card.blocks_per_sector
+        and place.first_bit + design.fields[id].bits <= 8 * line.card.block_bytes
+    }
+  }
+}
+
 // An issued card is never misread: each of its bits belongs to the field that it did, and no other.
 pub proof fn no_bit_changes_hands(
   design: Design,

@@ -4,7 +4,7 @@ import ./bundles { Right }
 import ./conflict { Conflict, Exposure, Overflow, cannot_be_kept }
 import ./design { Access, Design, FieldId, StationId, Transaction, amount }
 import ./failure { NoLayout, Unplaced, has_no_layout, is_truthful }
-import ./issued { Grant, IssuedMap, keeps }
+import ./issued { Grant, IssuedMap, is_on_issued_cards, keeps }
 import ./layout { Address, Layout, is_sound }
 import ./tap { Tap }
 
@@ -12,6 +12,7 @@ pub fn of_layout(design: Design, layout: Layout, issued: IssuedMap? = none) -> T
   // No map is printed for a layout that breaks a rule.
   proved require is_sound(design, layout)
   proved require if issued is some(map) { keeps(design, map, layout) }
+  proved require if issued is some(map) { is_on_issued_cards(design, map, layout) }
 
   var contents = Map<Address, List<FieldId>>()
   for id, place in layout.places { contents.get_or_insert(place.address, []).push(id) }
