@@ -22,7 +22,7 @@
 9. I'm never told that no layout keeps the map when one does, by the rules for placing new fields.
 10. `--grant-unused` changes grants alone. Every field is at the same bits, every tap has the same
     steps and time, and a design that fails does so in the same way. Rules 1 to 9 hold too.
-11. A MAP with a `card` line is never used with another number of fields.
+11. A MAP with a `card` line is never used with another number of fields, or for a larger card.
 12. Maps that were printed with no `card` line still serve as MAP.
 
 ## Other rules
@@ -62,7 +62,8 @@ With `--keep MAP`:
   outside any card, is a line in another form.
 - The `card` line is optional, comes only just under `Card map`, and may have singular or plural
   words. It's printed with the design's card and its number of fields, singular words for 1, and no
-  commas.
+  commas. So after a season on a smaller card, the new map is for that smaller card.
+- A larger card is refused as a mistake on MAP's `card` line, before any reason that MAP can't be kept.
 - A MAP that can't be read, has no card map, has a line in another form, gives a sector, block or
   field twice, or has fields that overlap is a mistake in the input (exit 2).
 - `--keep` is refused a second time even for the same file. Other options may be repeated, and the

@@ -174,6 +174,8 @@ The command exits with 2 and prints no map if:
   `block`, `bit` or `bits`.
 - MAP has a second `Card map` line, as when two seasons are saved in one file.
 - `--keep` is given twice.
+- Any of the design's three card numbers is greater than on MAP's `card` line. A smaller card is
+  allowed, and the new map then gives that one.
 
 **A MAP with no `card` line can't be checked for a cut or for its card's size.** Older versions
 printed none, and a cut just after `Card map` leaves none. With such a MAP, check that the `add` lines
@@ -254,8 +256,9 @@ The proofs cover what happens after the options, the design and MAP have been re
 answer is turned into text. They hold with or without `--keep` and `--grant-unused`. They don't rule
 out a panic, which stops the command with an error.
 
-They take MAP on trust. If it's cut short, or has a blank line inside it, the fields after that point
-count as new and may move. So check that the `add` lines name only fields that really are new.
+**If MAP has a `card` line,** it's proved that it's never used with another number of fields than that
+line says, or for a larger card, and that every field of the new map is at bits that the line's card
+has. Finding that line and reading its numbers is only tested. Otherwise the proofs take MAP on trust.
 
 **These rules are checked on every run,** before a map is printed. It's proved that a layout that
 breaks one is never printed. If the search proposed such a layout, the command would panic.
@@ -316,7 +319,9 @@ it may not write.
 - **Reading the design.** Generated designs are written out as text in varied ways. They have to
   read back as they were meant, and the printed map has to keep their permissions and groups.
 - **Reading MAP.** What's printed for a generated design is read back as the next season's MAP, and
-  its fields have to be printed where they were. Hand-written maps and mistakes have examples.
+  its fields have to be printed where they were. With a cut after any line past the heading, a line
+  lost, a blank added or two seasons joined, it has to be refused or give every field. Hand-written
+  maps, mistakes and a second `--keep` have examples.
 - **With `--keep`:** the `grant` and `add` lines, the order of new fields in a block, the numbers of
   new sectors and blocks, that every problem with MAP is found, and the wording of each.
 - **The printed text.** A simulated station does just what each step's field names and `(to keep ...)`

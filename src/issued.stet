@@ -91,6 +91,16 @@ spec fn follows_kept_bits(issued: IssuedMap, place: Place) -> Bool {
   }
 }
 
+// The map has the number of fields that its card line says, and the card is no larger than there.
+pub spec fn suits_card_line(card: Card, issued: IssuedMap) -> Bool {
+  if issued.card_line is some(line) {
+    issued.slots.size == line.field_count
+      and card.sectors <= line.card.sectors
+      and card.blocks_per_sector <= line.card.blocks_per_sector
+      and card.block_bytes <= line.card.block_bytes
+  }
+}
+
 // Every field is at bits that the issued cards have, if the map says what card they are.
 pub spec fn is_on_issued_cards(design: Design, issued: IssuedMap, layout: Layout) -> Bool {
   if issued.card_line is some(line) {

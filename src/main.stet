@@ -5,9 +5,10 @@ import cli
 import io
 import system
 import ./conflict
-import ./issued { IssuedMap }
+import ./design { Card }
+import ./issued { IssuedMap, suits_card_line }
 import ./layout { Layout }
-import ./parse { Mistake, parse, parse_map }
+import ./parse { Mistake, check_card, parse, parse_map }
 import ./planner
 import ./report
 import ./search
@@ -43,8 +44,12 @@ fn read_text(file: cli.FileOrDash?) -> Text {
 
 type NoCardMap {}
 
-fn read_map(file: cli.File) -> IssuedMap {
-  parse_map(io.reader(file.path()).read_all().utf8_lossy()) else fail NoCardMap {}
+fn read_map(file: cli.File, card: Card) -> IssuedMap {
+  claim if succeeds { suits_card_line(card, result) }
+
+  map = parse_map(io.reader(file.path()).read_all().utf8_lossy()) else fail NoCardMap {}
+  check_card(card, map)
+  map
 }
 
 fn main() -> u8 {
@@ -60,6 +65,10 @@ fn main() -> u8 {
   claim before report.of_layout(_, _, kept) {
     if kept is some(map) { read_map returned map } else { read_map never called }
   }
+
+  // A map is never used with another number of fields than its card line's, or for a larger card.
+  claim before conflict.find(given, map) { suits_card_line(given.card, map) }
+  claim before planner.lay_out(given, _, map) { suits_card_line(given.card, map) }
 
   // Whatever is granted, each field is printed where it was laid out.
   claim before report.of_layout(_, layout, _) {
@@ -87,7 +96,7 @@ fn main() -> u8 {
 
   var issued: IssuedMap? = none
   if options.keep is some(file) {
-    map = read_map(file) catch e {
+    map = read_map(file, design.card) catch e {
       return io.report(bad_input, match e {
         io.Error(error) => "cardmap: {system.unquoted_line(error.unquoted())}"
         NoCardMap(_) => "cardmap: {file}: there's no card map in it"

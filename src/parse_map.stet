@@ -3,6 +3,10 @@ part of parse
 
 // Returns none if the text has no card map.
 pub fn parse_map(text: Str) -> IssuedMap? {
+  claim if succeeds {
+    if result is some(map) and map.card_line is some(line) { map.slots.size == line.field_count }
+  }
+
   lines = text.trim_prefix("\u{feff}").lines()
   heading = try lines.find_where(is_heading)
   check_is_only_map(lines, heading)
@@ -182,4 +186,15 @@ fn MapParser.check_field_count(self) {
   if @issued.slots.size == line.field_count { return }
   message = "expected {amount(line.field_count, "field")}, but the map lists {@issued.slots.size}"
   fail Mistake { line_number: line.line_number, message }
+}
+
+// Refuses a design's card if it could put a field where the issued cards have no bits.
+pub fn check_card(card: Card, issued: IssuedMap) {
+  line = issued.card_line else return
+  if card.sectors > line.card.sectors
+      or card.blocks_per_sector > line.card.blocks_per_sector
+      or card.block_bytes > line.card.block_bytes {
+    message = "the design's \"{card.line()}\" asks for more than the issued \"{line.card.line()}\""
+    fail Mistake { line_number: line.line_number, message }
+  }
 }
