@@ -613,6 +613,35 @@ test "new fields fill a kept block, whose sector gets a new reader" with scenari
   })
 }
 
+// Issues cards with fields of these sizes in bytes, and returns what's printed for a second season
+// whose one tap reads and writes some new fields.
+fn lend_after(old_sizes: [Int], new_sizes: [Int]) -> Text {
+  var design = "card 16 sectors 3 blocks 16 bytes\nstation office\n"
+  for at, size in old_sizes { design.add("field old{at} {size} bytes write office\n") }
+  map = run_command("", input: design).stdout
+  names = ["loan", "rate", "due", "paid"][..new_sizes.size]
+  for at, size in new_sizes { design.add("field {names[at]} {size} bytes write office\n") }
+  design.add("transaction lend at office taps 40 read {names.join(" ")} write {names.join(" ")}\n")
+  run_keeping(map, design).stdout
+}
+
+test "three new fields get a free block, and not the spare bits of two kept ones" with scenarios {
+  with_tool(() => {
+    output = lend_after([9, 10, 12], [4, 2, 2])
+    expect output.contains("  add    block 1.0  loan rate due\n\n")
+    expect output.contains("lend: 40 taps of 17 ms")
+  })
+}
+
+test "four new fields get a free block, though twelve kept ones have room for one each"
+    with scenarios {
+  with_tool(() => {
+    output = lend_after([12; 12], [4; 4])
+    expect output.contains("  add    block 4.0  loan rate due paid\n\n")
+    expect output.contains("lend: 40 taps of 17 ms")
+  })
+}
+
 test "a grant changes with its stations, and not with their order" with scenarios {
   input = """
     card 1 sector 1 block 8 bytes
