@@ -1,4 +1,5 @@
 // These tests run the real main on a simulated machine.
+import random
 import server/scenarios { CommandResult, run_command }
 import ./design { Design }
 import ./samples
@@ -618,7 +619,7 @@ test "new fields fill a kept block, whose sector gets a new reader" with scenari
 fn lend_after(old_sizes: [Int], new_sizes: [Int]) -> Text {
   var design = "card 16 sectors 3 blocks 16 bytes\nstation office\n"
   for at, size in old_sizes { design.add("field old{at} {size} bytes write office\n") }
-  map = run_command("", input: design).stdout
+  map = run_command("--effort 1", input: design).stdout
   names = ["loan", "rate", "due", "paid"][..new_sizes.size]
   for at, size in new_sizes { design.add("field {names[at]} {size} bytes write office\n") }
   design.add("transaction lend at office taps 40 read {names.join(" ")} write {names.join(" ")}\n")
@@ -639,6 +640,15 @@ test "four new fields get a free block, though twelve kept ones have room for on
     output = lend_after([12; 12], [4; 4])
     expect output.contains("  add    block 4.0  loan rate due paid\n\n")
     expect output.contains("lend: 40 taps of 17 ms")
+  })
+}
+
+test "a tap of four small new fields takes 17 ms, whatever is kept" (seed: u64) with scenarios {
+  var rng = random.new(seed)
+  old_sizes = List.filled_by(rng.between(6, 24), _ => rng.between(9, 12))
+  new_sizes = List.filled_by(4, _ => rng.between(2, 4))
+  with_tool(() => {
+    expect lend_after(old_sizes, new_sizes).contains("lend: 40 taps of 17 ms")
   })
 }
 

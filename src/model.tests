@@ -9,8 +9,20 @@ import ./layout { Address, Place }
 // card.
 pub fn each_legal(design: Design, visit: fn([Int]), map: IssuedMap = IssuedMap {}) {
   block_count = Int(design.card.sectors) * design.card.blocks_per_sector
-  for code in 0..block_count.pow(design.fields.size) {
-    blocks = List.filled_by(design.fields.size, id => code / block_count.pow(id) % block_count)
+
+  // A kept field has just one block to try.
+  var blocks = List.filled(design.fields.size, 0), free = List<FieldId>()
+  for id, field in design.fields {
+    if map.slots.get(field.name)?.place.address is some(address) {
+      blocks[id] = address.sector * design.card.blocks_per_sector + address.block
+      if blocks[id] >= block_count { return }
+    } else {
+      free.push(id)
+    }
+  }
+
+  for code in 0..block_count.pow(free.size) {
+    for digit, id in free { blocks[id] = code / block_count.pow(digit) % block_count }
     if is_legal(design, blocks) and keeps(design, map, blocks) { visit(blocks) }
   }
 }
@@ -231,4 +243,35 @@ pub fn small_map(design: Design, seed: u64) -> IssuedMap {
   }
 
   map
+}
+
+// Returns a design and its map for cards on which most blocks are kept, each with a few bytes to
+// spare. Three or four fields are new, and the taps use those and sometimes a kept one.
+pub fn second_season(seed: u64) -> (Design, IssuedMap) {
+  var rng = random.new(seed), map = IssuedMap {}
+  (sectors, blocks_per_sector) = [(12, 1), (7, 2), (5, 3), (4, 4)][rng.below(4)]
+  var made = Design { card: Card { sectors, blocks_per_sector, block_bytes: 16 }, stations: ["a"] }
+  allowed = Access { readers: Set.of([0]), writers: Set.of([0]) }
+  for block in 0..sectors * blocks_per_sector {
+    if block > 0 and rng.chance(0.1) { continue }
+    (name, bits) = ("old{block}", 8 * rng.between(8, 13))
+    address = Address { sector: block / blocks_per_sector, block: block % blocks_per_sector }
+    map.slots[name] = Slot { place: Place { address, first_bit: 0 }, bits }
+    made.fields.push(Field { name, bits, allowed })
+  }
+
+  new_ids = List.filled_by(rng.between(3, 4), at => FieldId(map.slots.size + at))
+  for id in new_ids {
+    made.fields.push(Field { name: "new{id}", bits: 8 * rng.between(2, 5), allowed })
+  }
+
+  for number in 0..rng.between(1, 3) {
+    var ids = new_ids.filter(_ => rng.chance(0.8))
+    if rng.chance(0.4) { ids.push(rng.below(map.slots.size)) }
+    (reads, writes) = (ids.filter(_ => rng.chance(0.6)), ids.filter(_ => rng.chance(0.7)))
+    taps = u32([1, 2, 7, 50, 1000][rng.below(5)])
+    made.transactions.push(Transaction { name: "t{number}", station: 0, taps, reads, writes })
+  }
+
+  (made, map)
 }

@@ -75,6 +75,13 @@ test "fills every bit of a card whose blocks were cut up at random" {
   expect obstacles("card 4 sectors 2 blocks 16 bytes\n{fields}").is_empty()
 }
 
+// Returns each field's block, as the model numbers them.
+fn block_numbers(design: Design, planned: Layout) -> List<Int> {
+  planned.places.map(place => {
+    place.address.sector * design.card.blocks_per_sector + place.address.block
+  })
+}
+
 test "a small design gets the best layout that trying every way finds, if it has one" (seed: u64) {
   small = model.small_design(seed)
   var costs = List<(Int, Int, Int)>()
@@ -84,10 +91,7 @@ test "a small design gets the best layout that trying every way finds, if it has
     return
   }
 
-  blocks = planned.places.map(place => {
-    place.address.sector * small.card.blocks_per_sector + place.address.block
-  })
-
+  blocks = block_numbers(small, planned)
   expect model.cost(small, blocks) == costs.min()
 
   // The stations' lists take the time that the search counted on.
@@ -173,10 +177,21 @@ test "around a kept map, a small design gets the best answer that trying every w
     return
   }
 
-  blocks = planned.places.map(place => {
-    place.address.sector * small.card.blocks_per_sector + place.address.block
-  })
-
+  blocks = block_numbers(small, planned)
   expect model.cost(small, blocks) == costs.min()
   expect planned.places.map(place => Int(place.first_bit)) == model.first_bits(small, map, blocks)
+}
+
+test "among many kept blocks, new fields get the best layout that trying every way finds" (
+  seed: u64,
+) {
+  (season, map) = model.second_season(seed)
+  var costs = List<(Int, Int, Int)>()
+  model.each_legal(season, blocks => costs.push(model.cost(season, blocks)), map)
+  planned = lay_out(season, search.default_effort, map) catch _ {
+    expect costs.is_empty()
+    return
+  }
+
+  expect model.cost(season, block_numbers(season, planned)) == costs.min()
 }

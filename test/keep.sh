@@ -45,6 +45,36 @@ design() {
     }'
 }
 
+# Prints a design like that for $1 kept sectors, whose blocks each have a field of 9 to 12 bytes. Each
+# of $2 taps updates four new fields of 2 to 4 bytes, and there's a free block for each tap.
+design_with_gaps() {
+  awk -v sectors="$1" -v taps="$2" -v state=1 '
+    function below(n) { state = state * 48271 % 2147483647; return state % n }
+    BEGIN {
+      print "card", sectors + int((taps + 2) / 3), "sectors 3 blocks 16 bytes\nstation s0"
+      print "Card map" > "issued.map"
+      for (s = 0; s < sectors; s++) {
+        print "sector", s, "read: s0 write: s0" > "issued.map"
+        for (b = 0; b < 3; b++) {
+          bits = 8 * (9 + below(4))
+          print "field f" (++n), bits, "bits write s0"
+          print "block " s "." b, "bits 0-" (bits - 1), "f" n > "issued.map"
+        }
+      }
+      for (t = 0; t < taps; t++) {
+        used = ""
+        for (i = 0; i < 4; i++) {
+          print "field f" (++n), 2 + below(3), "bytes write s0"
+          used = used " f" n
+        }
+        count = 1 + below(400)
+        print "transaction t" t, "at s0 taps", count, "read" used, "write" used
+        best += 17 * count
+      }
+      print "#", best
+    }'
+}
+
 # Prints each field of a map with its block and its first and last bits.
 slots() {
   awk '
@@ -56,9 +86,10 @@ slots() {
     }' "$1" | sort
 }
 
-# Takes the arguments of `design`, and then how many percent over its best time the card may be.
+# Takes a design's function and its arguments, and then how many percent over its best time the card
+# may be.
 expect_within() {
-  design "$1" "$2" > season.card
+  "$1" "$2" "$3" > season.card
   "$PROGRAM" --keep issued.map season.card > map
   slots issued.map > kept
   slots map | comm -23 kept - > moved
@@ -67,16 +98,18 @@ expect_within() {
 
   best=$(sed -n '$s/# //p' season.card)
   total=$(sed -n '$s/.*: \(.*\) ms\./\1/p' map | tr -d ,)
-  if [ "$total" -lt "$best" ] || [ "$total" -gt "$((best + best * $3 / 100))" ]; then
-    echo "expect_within $*: $total ms isn't within $3% of the best, $best ms"
+  if [ "$total" -lt "$best" ] || [ "$total" -gt "$((best + best * $4 / 100))" ]; then
+    echo "expect_within $*: $total ms isn't within $4% of the best, $best ms"
     exit 1
   fi
 }
 
-expect_within 16 20 0
-expect_within 16 90 0
-expect_within 256 50 3
-expect_within 1000 95 3
+expect_within design_with_gaps 16 12 0
+expect_within design_with_gaps 256 30 0
+expect_within design 16 20 0
+expect_within design 16 90 0
+expect_within design 256 50 3
+expect_within design 1000 95 3
 
 # The output serves as the next map, even from a pipe.
 cat map | "$PROGRAM" --keep /dev/stdin season.card > next
