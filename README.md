@@ -333,5 +333,6 @@ it may not write.
   it and without it, and only the lines about grants may differ.
 - **That a layout is found and is quick, and that the least used fields are named if it isn't.** On
   designs of up to six fields, the tests compare the search with trying every choice, with `--keep`
-  and without it. On cards of up to 256 sectors, or 1,000 with `--keep`, the scripts in test/ and slow/
-  compare it with a layout that's known.
+  and without it. They also do for three or four new fields among up to 16 kept ones. On cards of up
+  to 256 sectors, or 1,000 with `--keep`, the scripts in test/ and slow/ compare it with a layout
+  that's known.

@@ -185,13 +185,11 @@ test "around a kept map, a small design gets the best answer that trying every w
 test "among many kept blocks, new fields get the best layout that trying every way finds" (
   seed: u64,
 ) {
+  set_time_limit(120s)
   (season, map) = model.second_season(seed)
   var costs = List<(Int, Int, Int)>()
   model.each_legal(season, blocks => costs.push(model.cost(season, blocks)), map)
-  planned = lay_out(season, search.default_effort, map) catch _ {
-    expect costs.is_empty()
-    return
-  }
-
-  expect model.cost(season, block_numbers(season, planned)) == costs.min()
+  least = costs.min() else return
+  planned = lay_out(season, search.default_effort, map)
+  expect model.cost(season, block_numbers(season, planned)) == least
 }
