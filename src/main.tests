@@ -948,6 +948,55 @@ test "a new field takes away an unused grant that would expose it" with scenario
   })
 }
 
+const denial_warning = "cardmap: warning: another field in the sector denies"
+
+test "a permission that's shut out of its sector gets a warning, with any options" with scenarios {
+  input = """
+    card 8 sectors 3 blocks 16 bytes
+    station scale
+    station auditor
+    field grams 3 bytes read auditor write scale
+    field day 2 bytes write scale
+    transaction weigh at scale taps 40 write grams
+    """
+  options = each("", "--grant-unused")
+  with_tool(() => {
+    ran = run_command(options, input: input)
+    expect ran.exit_code == 0 and ran.stderr == "{denial_warning} auditor: read grams\n"
+    expect run_keeping(ran.stdout, input, options).stderr == ran.stderr
+  })
+}
+
+test "shut-out permissions get a line for each station and action, in the design's order"
+    with scenarios {
+  map = """
+    Card map
+      sector 0  read: (nobody)  write: (nobody)
+        block 0.0  bit 0  day
+                   bit 1  grams
+      sector 1  read: (nobody)  write: (nobody)
+        block 1.0  bit 0  pin
+                   bit 1  sacks
+    """
+  input = """
+    card 2 sectors 1 block 1 byte
+    station scale
+    station auditor
+    field sacks 1 bit write auditor scale
+    field grams 1 bit write auditor
+    field day 1 bit read scale
+    field pin 1 bit read scale
+    """
+  stderr = """
+    {denial_warning} scale: read day
+    {denial_warning} scale: write sacks
+    {denial_warning} auditor: read sacks grams
+    {denial_warning} auditor: write sacks grams
+
+    """
+  with_tool(() => { expect run_keeping(map, input).stderr == stderr })
+}
+
 // Leaves out who may use each sector, and the lines that come from that.
 fn without_grants(ran: CommandResult) -> CommandResult {
   lines = ran.stdout.lines().filter(line => {
