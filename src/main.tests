@@ -1,7 +1,7 @@
 // These tests run the real main on a simulated machine.
 import random
 import server/scenarios { CommandResult, run_command }
-import ./design { Design }
+import ./design { Design, FieldId, StationId, Transaction }
 import ./samples
 
 fn with_tool(scene: fn()) { scenarios.run(main, autostart: false, scene) }
@@ -995,6 +995,52 @@ test "shut-out permissions get a line for each station and action, in the design
 
     """
   with_tool(() => { expect run_keeping(map, input).stderr == stderr })
+}
+
+// Returns true if no layout keeps the map once a transaction uses this permission.
+fn is_shut_out(
+  design: Design,
+  map: IssuedMap,
+  station: StationId,
+  action: Str,
+  id: FieldId,
+) -> Bool {
+  writes: List<FieldId> = if action == "write" { [id] } else { [] }
+  later = Transaction { name: "later", station, taps: 1, reads: [id], writes }
+  not conflict.find(Design { ..design, transactions: design.transactions + [later] }, map)
+    .is_empty()
+}
+
+test "there's a warning of just the permissions that next season couldn't use" (seed: u64)
+    with scenarios {
+  design = samples.varied_design(seed)
+  options = each("--effort 1", "--effort 1 --grant-unused")
+  with_tool(() => {
+    ran = run_command(options, input: samples.text_of(design, seed))
+    if ran.exit_code != 0 {
+      expect not ran.stderr.contains("warning")
+      return
+    }
+
+    map = parse_map(ran.stdout) else panic("it reads back")
+    var expected = ""
+    for station, name in design.stations {
+      for action in ["read", "write"] {
+        var names = List<Text>()
+        for id, field in design.fields {
+          allowed = if action == "read" { field.allowed.readers } else { field.allowed.writers }
+          if allowed.has(station) and is_shut_out(design, map, station, action, id) {
+            names.push(field.name)
+          }
+        }
+
+        if names.is_empty() { continue }
+        expected.add("{denial_warning} {name}: {action} {names.join(" ")}\n")
+      }
+    }
+
+    expect ran.stderr == expected
+  })
 }
 
 // Leaves out who may use each sector, and the lines that come from that.
