@@ -1,10 +1,7 @@
 # Notes
 
 ## Open questions
-- What should `--grant-unused` do when a field allows a station something that another field in its
-  sector denies? The ticket asks for the grant and forbids moving either field, but the grant would
-  break rule 1. So it's left out, and listed as `allowed but unused, so not granted`. A transaction
-  with `taps 0` still secures it, though that may move fields, or leave the design with no layout.
+None.
 
 ## Rules that must always hold
 1. No station can read or change a field that it was denied, whatever shares its sector.
@@ -37,6 +34,11 @@
 - Leave to write includes leave to read, since a station has to read a block to keep the rest of it.
 - A sector grants only what transactions use, even those with `taps 0`. With `--grant-unused`, it
   grants each station the reading and the writing that all of its fields allow, retired ones included.
+- A permission that another field in its sector denies is never granted, and no field moves for an
+  unused permission. Each station gets a warning for such reading and then one for such writing, with
+  stations and fields in the design's order.
+- Warnings come after the map, and only if all of it was written. They change neither standard output
+  nor the exit code.
 - Only `together` lines bind fields, and no field spans blocks.
 - Opening a sector takes 6 ms, reading a block 3 ms and writing one 8 ms. A sector stays open for the
   rest of the tap.

@@ -225,9 +225,16 @@ ends with:
       allowed but unused, so not granted: read sacks grams
 
 A field that joins the sector in a later season can take an unused grant away for the same reason.
-So look for those lines before you issue cards. To make sure of a permission, use it in a
-transaction with `taps 0`, which may move fields that aren't kept, or leave the design with no
-layout.
+
+## Warnings
+Warnings go to standard error whenever a map is printed, and change neither the map nor the exit code.
+Read them before you issue or update cards.
+
+    cardmap: warning: another field in the sector denies auditor: read sacks grams
+
+No grant can give that permission, so once a transaction uses it, no layout keeps the map. To make
+sure of a permission, use it now in a transaction with `taps 0`, which may move fields that aren't
+kept, or leave the design with no layout.
 
 ## The search
 It looks for the least total time over all taps, and then for the fewest sectors and blocks. It's a
@@ -327,6 +334,8 @@ it may not write.
 - **The printed text.** A simulated station does just what each step's field names and `(to keep ...)`
   note say, and the card is checked after each step. The `not granted` lines, the times, the totals
   and the lines that name unplaced fields are compared with the design.
+- **The warnings.** On generated designs, a permission has to be warned of just if using it next
+  season would leave no layout that keeps the map.
 - **That a field that's too wide, or a clash, is always given as that,** and so is called final.
 - **That a sector grants no more than its transactions need,** without `--grant-unused`.
 - **That `--grant-unused` doesn't affect the search or any failure.** Generated designs are run with

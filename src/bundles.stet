@@ -12,6 +12,13 @@ pub type Action = read | write
 
 pub data Right { station: StationId, action: Action }
 
+pub fn Right.is_in(self, access: Access) -> Bool {
+  match @action {
+    :read => access.readers.has(@station)
+    :write => access.writers.has(@station)
+  }
+}
+
 // Returns the right's number in a BitSet.
 fn Right.bit(self) -> Size { 2 * @station + Int(@action) }
 

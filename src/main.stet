@@ -127,5 +127,9 @@ fn main() -> u8 {
     return io.report(output_lost, "cardmap: the output is incomplete: {e}")
   }
 
+  for warning in report.of_shut_out(design, layout) {
+    io.print_error("cardmap: warning: {warning}")
+  }
+
   0
 }

@@ -25,6 +25,8 @@ test "an effort that's out of range is refused with the range that's accepted" w
   })
 }
 
+const denial_warning = "cardmap: warning: another field in the sector denies"
+
 const small = """
   card 4 sectors 2 blocks 4 bytes
   station office
@@ -76,8 +78,14 @@ test "prints the card map and each station's list" with scenarios {
     Uses 3 blocks in 2 of 4 sectors. Total time for 101 taps: 3,414 ms.
 
     """
+  stderr = """
+    {denial_warning} office: read day
+    {denial_warning} office: write day
+    {denial_warning} visitor: read day
+
+    """
   with_tool(() => {
-    expect run_command(each("", "-"), input: small) == CommandResult { stdout: expected }
+    expect run_command(each("", "-"), input: small) == CommandResult { stdout: expected, stderr }
   })
 }
 
@@ -869,8 +877,9 @@ test "a permission that another field in the sector denies stays ungranted" with
     Uses 2 blocks in 1 of 4 sectors. Total time for 40 taps: 880 ms.
 
     """
+  stderr = "{denial_warning} auditor: read grams\n{denial_warning} office: write grams\n"
   with_tool(() => {
-    expect run_command("--grant-unused", input: input) == CommandResult { stdout }
+    expect run_command("--grant-unused", input: input) == CommandResult { stdout, stderr }
   })
 }
 
@@ -947,8 +956,6 @@ test "a new field takes away an unused grant that would expose it" with scenario
     )
   })
 }
-
-const denial_warning = "cardmap: warning: another field in the sector denies"
 
 test "a permission that's shut out of its sector gets a warning, with any options" with scenarios {
   input = """

@@ -1,8 +1,9 @@
-// The text that the command prints: the card map and the stations' lists, or what wasn't placed.
+// The text that the command prints: the card map, the stations' lists and any warnings, or what
+// wasn't placed.
 import unicode
-import ./bundles { Right }
+import ./bundles { Action, Right }
 import ./conflict { Conflict, Exposure, Overflow, cannot_be_kept }
-import ./design { Access, Design, FieldId, StationId, Transaction, amount }
+import ./design { Design, FieldId, StationId, Transaction, amount }
 import ./failure { NoLayout, Unplaced, has_no_layout, is_truthful }
 import ./issued { Grant, IssuedMap, is_on_issued_cards, keeps }
 import ./layout { Address, Layout, is_sound }
@@ -84,20 +85,26 @@ fn Report.add_station(edit self, station: StationId) {
   own = @design.transactions.filter(transaction => transaction.station == station)
   if own.is_empty() { @text.add("  no transactions\n") }
   for transaction in own { @add_transaction(transaction) }
-  @add_ungranted("read", access => access.readers.has(station))
-  @add_ungranted("write", access => access.writers.has(station))
+  for action in Action.all { @add_ungranted(Right { station, action }) }
 }
 
 // Lists the fields for which the design allows a right that the card won't grant. Otherwise the
 // buyer might only find out once the cards were issued.
-fn Report.add_ungranted(edit self, action: Str, has_right: fn(Access) -> Bool) {
+fn Report.add_ungranted(edit self, right: Right) {
+  ids = ungranted(@design, @layout, right)
+  if ids.is_empty() { return }
+  @text.add(
+    "  allowed but unused, so not granted: {right.action.name} {field_names(@design, ids)}\n"
+  )
+}
+
+fn ungranted(design: Design, layout: Layout, right: Right) -> List<FieldId> {
   var ids = List<FieldId>()
-  for id, field in @design.fields {
-    if has_right(field.allowed) and not has_right(@layout.grant(id)) { ids.push(id) }
+  for id, field in design.fields {
+    if right.is_in(field.allowed) and not right.is_in(layout.grant(id)) { ids.push(id) }
   }
 
-  if ids.is_empty() { return }
-  @text.add("  allowed but unused, so not granted: {action} {field_names(@design, ids)}\n")
+  ids
 }
 
 fn Report.add_transaction(edit self, transaction: Transaction) {
@@ -161,6 +168,25 @@ fn field_names(design: Design, ids: [FieldId]) -> Text {
 fn station_names(design: Design, ids: Set<StationId>) -> Text {
   if ids.is_empty() { return "(nobody)" }
   ids.keys().sorted().map(id => design.stations[id]).join(" ")
+}
+
+// Returns a warning for the permissions that no grant could give, now or in a later season.
+pub fn of_shut_out(design: Design, layout: Layout) -> List<Text> {
+  proved require is_sound(design, layout)
+
+  var widest = copy layout, warnings = List<Text>()
+  widest.grant_unused(design)
+  for station, name in design.stations {
+    for action in Action.all {
+      ids = ungranted(design, widest, Right { station, action })
+      if ids.is_empty() { continue }
+      warnings.push(
+        "another field in the sector denies {name}: {action.name} {field_names(design, ids)}"
+      )
+    }
+  }
+
+  warnings
 }
 
 pub fn of_failure(design: Design, failure: NoLayout) -> Text {
