@@ -1050,6 +1050,86 @@ test "there's a warning of just the permissions that next season couldn't use" (
   })
 }
 
+test "forgetting --grant-unused gets a warning of who loses what" with scenarios {
+  stderr = """
+    cardmap: warning: sector 0 loses read: auditor
+    cardmap: warning: sector 1 loses read: auditor office
+    cardmap: warning: sector 1 loses write: office
+
+    """
+  with_tool(() => {
+    ran = run_keeping(wide_output, unaudited)
+    expect ran.exit_code == 0 and ran.stderr == stderr
+  })
+}
+
+test "a new field that takes a grant away gets both warnings" with scenarios {
+  issued = """
+    card 8 sectors 3 blocks 16 bytes
+    station scale
+    station auditor
+    field grams 3 bytes read auditor write scale
+    transaction weigh at scale taps 40 write grams
+
+    """
+  stdout = """
+    Card map
+      card 8 sectors 3 blocks 16 bytes  2 fields
+      sector 0  read: scale  write: scale
+        block 0.0  bits 0-23  grams
+        block 0.1  bits 0-15  day
+
+    Changes to issued cards
+      grant  sector 0  read: scale  write: scale
+      add    block 0.1  day
+
+    Station scale
+      weigh: 40 taps of 14 ms
+        open   sector 0
+        write  block 0.0  grams
+
+    Station auditor
+      no transactions
+      allowed but unused, so not granted: read grams
+
+    Uses 2 blocks in 1 of 8 sectors. Total time for 40 taps: 560 ms.
+
+    """
+  stderr = "{denial_warning} auditor: read grams\ncardmap: warning: sector 0 loses read: auditor\n"
+  with_tool(() => {
+    map = run_command("--grant-unused", input: issued).stdout
+    expect run_keeping(map, "{issued}field day 2 bytes write scale", "--grant-unused")
+      == CommandResult { stdout, stderr }
+  })
+}
+
+test "losses go by sector number and ASCII order, and only a grant line brings one" with scenarios {
+  map = """
+    Card map
+      sector 10  read: b _ B 7 - scale  write: scale
+        block 10.0  bits 0-7  grams
+      sector 9  read: scale  write: gone scale
+        block 9.0  bits 0-7  sacks
+      sector 1  read: unused  write: unused
+      sector 0  read: reused  write: (nobody)
+    """
+  input = """
+    card 11 sectors 1 block 1 byte
+    station scale
+    field grams 1 byte write scale
+    field sacks 1 byte write scale
+    field day 1 byte write scale
+    transaction weigh at scale taps 40 write grams sacks day
+    """
+  stderr = """
+    cardmap: warning: sector 0 loses read: reused
+    cardmap: warning: sector 9 loses write: gone
+    cardmap: warning: sector 10 loses read: - 7 B _ b
+
+    """
+  with_tool(() => { expect run_keeping(map, input).stderr == stderr })
+}
+
 // Leaves out who may use each sector, and the lines that come from that.
 fn without_grants(ran: CommandResult) -> CommandResult {
   lines = ran.stdout.lines().filter(line => {
