@@ -2,6 +2,7 @@
 import random
 import server/scenarios { CommandResult, run_command }
 import ./design { Design, FieldId, StationId, Transaction }
+import ./printed { Printed, number }
 import ./samples
 
 fn with_tool(scene: fn()) { scenarios.run(main, autostart: false, scene) }
@@ -1128,6 +1129,32 @@ test "losses go by sector number and ASCII order, and only a grant line brings o
 
     """
   with_tool(() => { expect run_keeping(map, input).stderr == stderr })
+}
+
+test "there's a warning of just the access that the issued cards lose" (seed: u64) with scenarios {
+  design = samples.varied_design(seed)
+  this_season = Design { ..design, transactions: design.transactions.filter(each => each.taps > 1) }
+  (old_options, options) = (each("", "--grant-unused"), each("", "--grant-unused"))
+  with_tool(() => {
+    issued = run_command("--effort 1 {old_options}", input: samples.text_of(design, seed))
+    if issued.exit_code != 0 { return }
+    ran = run_keeping(issued.stdout, samples.text_of(this_season, seed), options)
+    (before, after) = (Printed.parse(issued.stdout), Printed.parse(ran.stdout))
+    lost = before.rights.difference(after.rights)
+      .keys()
+      .map(((sector, action, station)) => (number(sector), copy action, copy station))
+
+    var expected = ran.stderr.lines()
+      .filter(line => line.starts_with(denial_warning))
+      .map(line => "{line}\n")
+      .join("")
+    for (sector, action), rights in lost.sorted().group_by(right => (right.0, right.1)) {
+      stations = rights.map(right => right.2).join(" ")
+      expected.add("cardmap: warning: sector {sector} loses {action}: {stations}\n")
+    }
+
+    expect ran.exit_code == 0 and ran.stderr == expected
+  })
 }
 
 // Leaves out who may use each sector, and the lines that come from that.
