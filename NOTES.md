@@ -79,6 +79,9 @@ With `--keep MAP`:
   sector of the new map gets a `grant` line if it isn't on MAP, or its readers or writers aren't the
   stations that MAP lists, which needn't be in the design.
 - A new field may join a sector and so take away an unused grant, even with `--grant-unused`.
+- Warnings of lost access follow those of denied permissions. Sectors come in order, `read` before
+  `write`, and names in ASCII order. A sector that has no `grant` line gets none, even if MAP lists it
+  with stations and no block.
 - MAP can't be kept (exit 1) if a kept field is missing, has another size or is outside the card, a
   group has kept fields in different blocks, new fields that are tied to kept ones have no room in
   their block, or those fields would give a station denied access by sharing their sector. Every

@@ -214,7 +214,7 @@ transactions, and even for a retired field. Only grants change: the fields' bits
 times and any failure are the same as without the option.
 
 **Pass `--grant-unused` again in each later season.** A map doesn't remember it, so a run with
-`--keep` alone narrows the grants again, and lists that on its `grant` lines.
+`--keep` alone narrows the grants again, lists that on its `grant` lines, and warns of it.
 
     tmp/main --grant-unused --keep season1.map season2.card > season2.map
 
@@ -235,6 +235,11 @@ Read them before you issue or update cards.
 No grant can give that permission, so once a transaction uses it, no layout keeps the map. To make
 sure of a permission, use it now in a transaction with `taps 0`, which may move fields that aren't
 kept, or leave the design with no layout.
+
+    cardmap: warning: sector 1 loses read: auditor office
+
+With `--keep`, that sector's `grant` line drops stations that MAP lists. Perhaps you forgot
+`--grant-unused`, or a new field has joined the sector.
 
 ## The search
 It looks for the least total time over all taps, and then for the fewest sectors and blocks. It's a
@@ -335,7 +340,8 @@ it may not write.
   note say, and the card is checked after each step. The `not granted` lines, the times, the totals
   and the lines that name unplaced fields are compared with the design.
 - **The warnings.** On generated designs, a permission has to be warned of just if using it next
-  season would leave no layout that keeps the map.
+  season would leave no layout that keeps the map, and so does just the access that the last map had
+  and the new one lacks.
 - **That a field that's too wide, or a clash, is always given as that,** and so is called final.
 - **That a sector grants no more than its transactions need,** without `--grant-unused`.
 - **That `--grant-unused` doesn't affect the search or any failure.** Generated designs are run with

@@ -127,7 +127,7 @@ fn main() -> u8 {
     return io.report(output_lost, "cardmap: the output is incomplete: {e}")
   }
 
-  for warning in report.of_shut_out(design, layout) {
+  for warning in report.warnings(design, layout, issued) {
     io.print_error("cardmap: warning: {warning}")
   }
 

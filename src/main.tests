@@ -892,6 +892,13 @@ test "a design with no layout fails in the same way with --grant-unused" with sc
   })
 }
 
+const unused_losses = """
+  cardmap: warning: sector 0 loses read: auditor
+  cardmap: warning: sector 1 loses read: auditor office
+  cardmap: warning: sector 1 loses write: office
+
+  """
+
 fn with_changes(output: Str, changes: [Str]) -> CommandResult {
   section = "Changes to issued cards\n  {changes.join("\n  ")}\n\n"
   CommandResult { stdout: output.replace("Station office", "{section}Station office") }
@@ -909,7 +916,8 @@ test "issued cards get the unused grants, and lose them in a run without the opt
   ])
   with_tool(() => {
     expect run_keeping(narrow_output, unaudited, "--grant-unused") == widened
-    expect run_keeping(wide_output, unaudited) == narrowed
+    expect run_keeping(wide_output, unaudited)
+      == CommandResult { ..narrowed, stderr: unused_losses }
   })
 }
 
@@ -1052,15 +1060,9 @@ test "there's a warning of just the permissions that next season couldn't use" (
 }
 
 test "forgetting --grant-unused gets a warning of who loses what" with scenarios {
-  stderr = """
-    cardmap: warning: sector 0 loses read: auditor
-    cardmap: warning: sector 1 loses read: auditor office
-    cardmap: warning: sector 1 loses write: office
-
-    """
   with_tool(() => {
     ran = run_keeping(wide_output, unaudited)
-    expect ran.exit_code == 0 and ran.stderr == stderr
+    expect ran.exit_code == 0 and ran.stderr == unused_losses
   })
 }
 
@@ -1163,7 +1165,13 @@ fn without_grants(ran: CommandResult) -> CommandResult {
     line != "  none" and not line.starts_with("  grant  ") and not line.starts_with("  allowed but")
   })
 
-  CommandResult { ..ran, stdout: lines.map(line => line.cut_text("  read: ").0).join("\n") }
+  CommandResult {
+    ..ran,
+    stdout: lines.map(line => line.cut_text("  read: ").0).join("\n"),
+    stderr: ran.stderr.lines()
+      .filter(line => not line.starts_with("cardmap: warning: sector "))
+      .join("\n"),
+  }
 }
 
 test "--grant-unused changes no place, step, time or failure" (seed: u64) with scenarios {

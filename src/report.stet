@@ -170,23 +170,48 @@ fn station_names(design: Design, ids: Set<StationId>) -> Text {
   ids.keys().sorted().map(id => design.stations[id]).join(" ")
 }
 
-// Returns a warning for the permissions that no grant could give, now or in a later season.
-pub fn of_shut_out(design: Design, layout: Layout) -> List<Text> {
+pub fn warnings(design: Design, layout: Layout, issued: IssuedMap?) -> List<Text> {
   proved require is_sound(design, layout)
 
-  var widest = copy layout, warnings = List<Text>()
+  losses = if issued is some(map) { loss_warnings(design, layout, map) } else { [] }
+  denial_warnings(design, layout) + losses
+}
+
+// Names the permissions that no grant could give, now or in a later season.
+fn denial_warnings(design: Design, layout: Layout) -> List<Text> {
+  proved require is_sound(design, layout)
+
+  var widest = copy layout, lines = List<Text>()
   widest.grant_unused(design)
   for station, name in design.stations {
     for action in Action.all {
       ids = ungranted(design, widest, Right { station, action })
       if ids.is_empty() { continue }
-      warnings.push(
+      lines.push(
         "another field in the sector denies {name}: {action.name} {field_names(design, ids)}"
       )
     }
   }
 
-  warnings
+  lines
+}
+
+// Names the stations that each `grant` line drops. They needn't be in the design.
+fn loss_warnings(design: Design, layout: Layout, issued: IssuedMap) -> List<Text> {
+  var lines = List<Text>()
+  for sector in layout.grants.keys().sorted() {
+    before = issued.grants.get(sector) else continue
+    after = Grant.of(design, layout.grants[sector])
+    for (action, lost) in [
+      ("read", before.readers.difference(after.readers)),
+      ("write", before.writers.difference(after.writers)),
+    ] {
+      if lost.is_empty() { continue }
+      lines.push("sector {sector} loses {action}: {lost.keys().sorted().join(" ")}")
+    }
+  }
+
+  lines
 }
 
 pub fn of_failure(design: Design, failure: NoLayout) -> Text {

@@ -34,6 +34,16 @@ if [ -w /dev/full ]; then
   expect_exit 3 sh -c '"$0" "$1" > /dev/full' "$PROGRAM" "$example"
 fi
 
+# A warning changes neither the map nor the exit code, even if it can't be written.
+sed '/^field phone/s/ read cashier / read cashier grader /' "$example" > shut_out.card
+expect_exit 0 "$PROGRAM" shut_out.card
+expect_text err 'cardmap: warning: another field in the sector denies grader: read phone'
+mv out map
+if [ -w /dev/full ]; then
+  expect_exit 0 sh -c '"$0" shut_out.card 2> /dev/full' "$PROGRAM"
+  cmp out map
+fi
+
 expect_exit 2 "$PROGRAM" missing
 expect_text err 'no such file or folder'
 
