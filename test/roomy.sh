@@ -45,7 +45,8 @@ expect_layout() {
   effort=$1
   shift
   design "$@" > roomy.card
-  "$PROGRAM" --effort "$effort" roomy.card > map || { echo "design $*: no layout"; exit 1; }
+  "$PROGRAM" --effort "$effort" roomy.card > map 2> err ||
+    { cat err; echo "design $*: no layout"; exit 1; }
   test "$(grep -cE ' bits? [0-9]' map)" = "$(grep -c '^field' roomy.card)"
 }
 
