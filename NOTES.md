@@ -65,7 +65,8 @@ With `--keep MAP`:
 - The `card` line is optional, comes only just under `Card map`, and may have singular or plural
   words. It's printed with the design's card and its number of fields, singular words for 1, and no
   commas. So after a season on a smaller card, the new map is for that smaller card.
-- A larger card is refused as a mistake on MAP's `card` line, before any reason that MAP can't be kept.
+- A larger card is refused as a mistake on MAP's `card` line. Like every mistake in MAP, that comes
+  before any reason that MAP can't be kept.
 - A MAP that can't be read, has no card map, has a line in another form, gives a sector, block or
   field twice, or has fields that overlap is a mistake in the input (exit 2).
 - `--keep` is refused a second time even for the same file. Other options may be repeated, and the

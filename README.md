@@ -245,7 +245,7 @@ With `--keep`, that sector's `grant` line drops stations that MAP lists. Perhaps
 It looks for the least total time over all taps, and then for the fewest sectors and blocks. It's a
 local search, so it may miss the best layout, or miss a layout altogether, most likely on a card
 that's almost full. `--effort 100` searches ten times as long as the default. A card with 200 fields
-takes a second or two, and thousands of fields or transactions can take 5 to 20 seconds. The same
+takes a second or two, and thousands of fields or transactions can take 5 to 30 seconds. The same
 design and effort always give the same map, but a changed design or a new version of this command may
 move any field, so save the map of cards that you've issued, and pass it to `--keep`. A design that
 doesn't fit takes longest, since it's searched twice for a layout, and once more for the fields to
@@ -339,9 +339,9 @@ it may not write.
 - **The printed text.** A simulated station does just what each step's field names and `(to keep ...)`
   note say, and the card is checked after each step. The `not granted` lines, the times, the totals
   and the lines that name unplaced fields are compared with the design.
-- **The warnings.** On generated designs, a permission has to be warned of just if using it next
-  season would leave no layout that keeps the map, and so does just the access that the last map had
-  and the new one lacks.
+- **The warnings.** On generated designs, they have to name exactly the permissions whose use next
+  season would leave no layout that keeps the map, and exactly the access that the last map had and
+  the new one lacks.
 - **That a field that's too wide, or a clash, is always given as that,** and so is called final.
 - **That a sector grants no more than its transactions need,** without `--grant-unused`.
 - **That `--grant-unused` doesn't affect the search or any failure.** Generated designs are run with
