@@ -1,11 +1,13 @@
 // These tests run the real main on a simulated machine.
 import random
 import server/scenarios { CommandResult, run_command }
+import ./command {
+  cocoa, cocoa_map, denial_warning, failure_with, map_mistake, may_still_exist, no_layout_exists,
+  old_cocoa_map, run_keeping, with_tool,
+}
 import ./design { Design, FieldId, StationId, Transaction }
 import ./printed { Printed, number }
 import ./samples
-
-fn with_tool(scene: fn()) { scenarios.run(main, autostart: false, scene) }
 
 test "input that can't be read or has a mistake exits with 2" with scenarios {
   with_tool(() => {
@@ -25,8 +27,6 @@ test "an effort that's out of range is refused with the range that's accepted" w
     expect run_command("--effort {each(-1, 0, 65536)}") == CommandResult { exit_code: 2, stderr }
   })
 }
-
-const denial_warning = "cardmap: warning: another field in the sector denies"
 
 const small = """
   card 4 sectors 2 blocks 4 bytes
@@ -120,16 +120,6 @@ test "with no layout, it names each field that's left out and prints no map" wit
   })
 }
 
-const no_layout_exists = "No layout exists for this design."
-const may_still_exist = "A layout may still exist. A higher --effort searches longer."
-
-// Returns how the command ends if it has just this one line of fields to name.
-fn failure_with(entry: Str, verdict: Str) -> CommandResult {
-  count = entry.cut(':').0.words().count()
-  heading = "cardmap: no layout was found. Couldn't place {count.with_noun("field")}:"
-  CommandResult { exit_code: 1, stderr: "{heading}\n  {entry}\n{verdict}\n" }
-}
-
 fn expect_failure(input: Str, entry: Str, verdict: Str) {
   with_tool(() => {
     expect run_command("", input: input) == failure_with(entry, verdict)
@@ -175,11 +165,9 @@ test "of two fields with the same use, the smaller is named" with scenarios {
   expect_failure(input, entry, no_layout_exists)
 }
 
-const cocoa: [u8] = embed "../examples/cocoa.card"
-
 test "on too few sectors, the cocoa example gives up its least used fields" with scenarios {
   (sectors, names) = each((4, "name phone"), (3, "name phone paid_grams paid_francs"))
-  input = cocoa.utf8_lossy().replace("card 8 ", "card {sectors} ")
+  input = cocoa.replace("card 8 ", "card {sectors} ")
   with_tool(() => {
     ran = run_command("", input: input)
     expect ran.exit_code == 1 and ran.stdout == ""
@@ -283,15 +271,8 @@ test "a transaction may write only some of a together line's fields" with scenar
   })
 }
 
-fn run_keeping(map: Str, input: Str, options: Str = "") -> CommandResult {
-  scenarios.write_file("issued.map", map)
-  run_command("{options} --keep issued.map", input: input)
-}
-
-fn cocoa_map() -> Text { run_command("", input: cocoa.utf8_lossy()).stdout }
-
 test "a map that can't be read or has a mistake exits with 2, and is named" with scenarios {
-  input = cocoa.utf8_lossy()
+  input = cocoa
   with_tool(() => {
     for (ran, message) in [
       (run_command("--keep issued.map", input: input), "no such file or folder"),
@@ -301,18 +282,9 @@ test "a map that can't be read or has a mistake exits with 2, and is named" with
         "line 4: expires overlaps member_id",
       ),
     ] {
-      expect ran == CommandResult { exit_code: 2, stderr: "cardmap: issued.map: {message}\n" }
+      expect ran == map_mistake(message)
     }
   })
-}
-
-fn map_mistake(message: Str) -> CommandResult {
-  CommandResult { exit_code: 2, stderr: "cardmap: issued.map: {message}\n" }
-}
-
-// What was printed for the cocoa example before maps had a card line.
-fn old_cocoa_map() -> Text {
-  cocoa_map().replace("  card 8 sectors 3 blocks 16 bytes  14 fields\n", "")
 }
 
 test "the card line has singular words for 1 and no commas, and reads back" with scenarios {
@@ -331,20 +303,20 @@ test "the card line has singular words for 1 and no commas, and reads back" with
 test "a map that's cut short is refused" with scenarios {
   with_tool(() => {
     (start, _) = cocoa_map().cut_text("               bits 32-55  last_grams")
-    expect run_keeping(start, cocoa.utf8_lossy())
+    expect run_keeping(start, cocoa)
       == map_mistake("line 2: expected 14 fields, but the map lists 6")
   })
 }
 
 test "a map with a blank line inside it is refused" with scenarios {
   with_tool(() => {
-    expect run_keeping(old_cocoa_map().replace("  sector 2", "\n  sector 2"), cocoa.utf8_lossy())
+    expect run_keeping(old_cocoa_map().replace("  sector 2", "\n  sector 2"), cocoa)
       == map_mistake("line 10: the map goes on after the blank that ends it, at line 9")
   })
 }
 
 test "two seasons in one file are refused" with scenarios {
-  input = cocoa.utf8_lossy() + "field village 2 bytes read scale grader cashier write office\n"
+  input = cocoa + "field village 2 bytes read scale grader cashier write office\n"
   with_tool(() => {
     both = old_cocoa_map() + run_keeping(old_cocoa_map(), input).stdout
     expect run_keeping(both, input) == map_mistake("line 63: there's already a card map, at line 1")
@@ -352,7 +324,7 @@ test "two seasons in one file are refused" with scenarios {
 }
 
 test "--keep can't be given twice, though other options can" with scenarios {
-  input = cocoa.utf8_lossy()
+  input = cocoa
   first = each("--keep later.map", "--keep=issued.map")
   with_tool(() => {
     scenarios.write_file("later.map", cocoa_map())
@@ -372,7 +344,7 @@ fn larger_card(card: Str) -> CommandResult {
 }
 
 test "a photo isn't added at bits that the issued cards don't have" with scenarios {
-  input = cocoa.utf8_lossy().replace("3 blocks 16 bytes", "3 blocks 32 bytes")
+  input = cocoa.replace("3 blocks 16 bytes", "3 blocks 32 bytes")
     + "field photo 14 bytes read cashier write office\n"
     + "transaction snap at office taps 1 write name photo\n"
   with_tool(() => {
@@ -386,7 +358,7 @@ test "any one greater number is refused, before the map is found not to fit" wit
     "card 1 sector 4 blocks 16 bytes",
     "card 8 sectors 1 block 1024 bytes",
   )
-  input = cocoa.utf8_lossy().replace("card 8 sectors 3 blocks 16 bytes", card)
+  input = cocoa.replace("card 8 sectors 3 blocks 16 bytes", card)
   with_tool(() => { expect run_keeping(cocoa_map(), input) == larger_card(card) })
 }
 
@@ -394,7 +366,7 @@ test "a smaller card is used, and so is any card if the map has no card line" wi
   (smaller, larger) = ("card 5 sectors 2 blocks 16 bytes", "card 9 sectors 4 blocks 17 bytes")
   with_tool(() => {
     for (map, card) in [(cocoa_map(), smaller), (old_cocoa_map(), larger)] {
-      ran = run_keeping(map, cocoa.utf8_lossy().replace("card 8 sectors 3 blocks 16 bytes", card))
+      ran = run_keeping(map, cocoa.replace("card 8 sectors 3 blocks 16 bytes", card))
       expect ran.exit_code == 0 and ran.stdout.starts_with("Card map\n  {card}  14 fields\n")
     }
   })
@@ -407,7 +379,7 @@ fn refusal(problems: [Str]) -> CommandResult {
 }
 
 test "a courier can't be given the phone, which shares a sector with the name" with scenarios {
-  input = cocoa.utf8_lossy()
+  input = cocoa
       .replace("station cashier", "station cashier\nstation courier")
       .replace(" 6 bytes  read cashier", " 6 bytes  read cashier courier")
     + "transaction call at courier taps 2 read phone\n"
@@ -417,7 +389,7 @@ test "a courier can't be given the phone, which shares a sector with the name" w
 }
 
 test "a kept field can't be dropped from the design" with scenarios {
-  input = cocoa.utf8_lossy().replace("field phone", "#").replace("name phone", "name")
+  input = cocoa.replace("field phone", "#").replace("name phone", "name")
   problem = "phone: is on the issued cards but not in the design."
     + " A retired field stays declared, with its permissions and no transaction"
   with_tool(() => { expect run_keeping(cocoa_map(), input) == refusal([problem]) })
@@ -497,7 +469,7 @@ test "a map's gaps aren't room, and don't make a failure final" with scenarios {
 }
 
 test "two new fields join the cocoa example, and nothing moves" with scenarios {
-  input = cocoa.utf8_lossy()
+  input = cocoa
     .replace(
       "field expires",
       "field village 2 bytes read scale grader cashier write office\nfield expires",
@@ -795,7 +767,7 @@ test "unused reading and writing are granted just if that's asked for" with scen
 }
 
 test "an auditor who joins the cocoa example is granted the weights, and no more" with scenarios {
-  design = cocoa.utf8_lossy()
+  design = cocoa
     .replace("station cashier", "station cashier\nstation auditor")
     .replace("cashier        write scale", "cashier auditor write scale")
   with_tool(() => {
