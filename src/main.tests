@@ -90,157 +90,6 @@ test "prints the card map and each station's list" with scenarios {
   })
 }
 
-test "with no layout, it names each field that's left out and prints no map" with scenarios {
-  input = """
-    card 1 sector 1 block 4 bytes
-    station scale
-    station lab
-    field photo 5 bytes
-    field weight 30 bits write scale
-    field sacks 2 bits write scale
-    field grade 2 bits read scale write lab
-    field crop 3 bits write scale
-    field tare 1 bit write scale
-    field moisture 1 bit write lab
-    together sacks grade
-    together crop tare
-    transaction weigh at scale taps 1 write weight sacks
-    """
-  expected = """
-    cardmap: no layout was found. Couldn't place 6 fields:
-      photo: 40 bits can't fit in a block of 32
-      sacks grade: must change together, but scale has to write sacks and may not write grade
-      crop tare: no block with the right access has room left for 4 bits that must change together
-      moisture: no sector is free, and sharing one would give a station denied access
-    No layout exists for this design.
-
-    """
-  with_tool(() => {
-    expect run_command("", input: input) == CommandResult { exit_code: 1, stderr: expected }
-  })
-}
-
-fn expect_failure(input: Str, entry: Str, verdict: Str) {
-  with_tool(() => {
-    expect run_command("", input: input) == failure_with(entry, verdict)
-  })
-}
-
-test "an unused field is named, and not a smaller one that every tap reads" with scenarios {
-  input = """
-    card 1 sector 1 block 16 bytes
-    station scale
-    field member 4 bytes read scale
-    field spare 16 bytes read scale
-    transaction weigh at scale taps 40 read member
-    """
-  entry = "spare: no block with the right access has room left for 128 bits"
-  expect_failure(input, entry, no_layout_exists)
-}
-
-test "each field of a group adds its use, and a read with a write counts once" with scenarios {
-  input = """
-    card 1 sector 1 block 4 bytes
-    station scale
-    field sacks 1 byte write scale
-    field grams 1 byte write scale
-    field depot 3 bytes write scale
-    together sacks grams
-    transaction weigh at scale taps 3 write sacks grams
-    transaction move at scale taps 5 read depot write depot
-    """
-  entry = "depot: no block with the right access has room left for 24 bits"
-  expect_failure(input, entry, no_layout_exists)
-}
-
-test "of two fields with the same use, the smaller is named" with scenarios {
-  input = """
-    card 1 sector 1 block 4 bytes
-    station scale
-    field village 3 bytes read scale
-    field region 2 bytes read scale
-    transaction look at scale taps 7 read village region
-    """
-  entry = "region: no block with the right access has room left for 16 bits"
-  expect_failure(input, entry, no_layout_exists)
-}
-
-test "on too few sectors, the cocoa example gives up its least used fields" with scenarios {
-  (sectors, names) = each((4, "name phone"), (3, "name phone paid_grams paid_francs"))
-  input = cocoa.replace("card 8 ", "card {sectors} ")
-  with_tool(() => {
-    ran = run_command("", input: input)
-    expect ran.exit_code == 1 and ran.stdout == ""
-    lines = ran.stderr.lines()
-    expect lines[1..lines.size - 1].map(line => line.cut(':').0.trim()).join(" ") == names
-    expect lines.last() == may_still_exist
-  })
-}
-
-test "fields with just the card's bits may have a layout, and with one more don't" with scenarios {
-  (b_bits, smallest, verdict) = each((5, "a b", may_still_exist), (6, "a", no_layout_exists))
-  input = """
-    card 1 sector 2 blocks 1 byte
-    station scale
-    field a 5 bits read scale
-    field b {b_bits} bits read scale
-    field c 6 bits read scale
-    transaction look at scale taps 1 read a b c
-    """
-  reason = "no block with the right access has room left for 5 bits"
-  answers = smallest.words().map(name => failure_with("{name}: {reason}", verdict))
-  with_tool(() => { expect answers.has(run_command("", input: input)) })
-}
-
-test "a field that's too wide is final, though the card has bits to spare" with scenarios {
-  input = """
-    card 1 sector 4 blocks 4 bytes
-    station office
-    station scale
-    field name 5 bytes write office
-    field member 2 bytes write office
-    field grams 2 bytes write scale
-    transaction enroll at office taps 1 write name member
-    transaction weigh at scale taps 40 write grams
-    """
-  with_tool(() => {
-    ran = run_command("", input: input)
-    expect ran.exit_code == 1 and ran.stdout == ""
-    expect ran.stderr.lines().last() == no_layout_exists
-  })
-}
-
-test "a clash or a wide group is final, even on the largest card" with scenarios {
-  (size, reason) = each(
-    ("1 bit", "must change together, but scale has to write a and may not write b"),
-    (
-      "4294967295 bytes",
-      "34,359,738,361 bits that must change together can't fit in a block of 34,359,738,360",
-    ),
-  )
-  input = """
-    card 4294967295 sectors 4294967295 blocks 4294967295 bytes
-    station scale
-    field a 1 bit write scale
-    field b {size} read scale
-    together a b
-    transaction weigh at scale taps 1 write a
-    """
-  expect_failure(input, "a b: {reason}", no_layout_exists)
-}
-
-test "a card may have more bits than an Int can count, and too few sectors" with scenarios {
-  input = """
-    card 1 sector 4294967295 blocks 4294967295 bytes
-    station scale
-    field grams 2 bytes write scale
-    field spare 1 byte
-    transaction weigh at scale taps 1 write grams
-    """
-  entry = "spare: no sector is free, and sharing one would give a station denied access"
-  expect_failure(input, entry, may_still_exist)
-}
-
 test "a transaction may write only some of a together line's fields" with scenarios {
   input = """
     card 1 sector 1 block 16 bytes

@@ -2,17 +2,15 @@
 // simulated card.
 import random
 import ./conflict
-import ./design { Card }
 import ./model
 import ./parse { parse, parse_map }
 import ./planner
 import ./printed { Printed, Step, number, sector_of }
 import ./samples
-import ./search { Effort, default_effort }
 
 // Returns a design as it was meant, and as the planner gets it. A small design may have a
 // transaction that does nothing, which has no text, so only a varied one is parsed.
-fn sample(seed: u64) -> (Design, Design) {
+pub fn sample(seed: u64) -> (Design, Design) {
   if each(true, false) { return (model.small_design(seed), model.small_design(seed)) }
   meant = samples.varied_design(seed)
   (meant, parse(samples.text_of(meant, seed)))
@@ -279,97 +277,4 @@ test "each list is under its station, and the printed times and totals are the m
   taps = meant.transactions.sum(transaction => Int(transaction.taps))
   expect printed.totals == [blocks, sectors, Int(meant.card.sectors), taps, ms]
   expect printed.listings.values().sum(listing => listing.taps * listing.ms) == ms
-}
-
-// Returns the fields and the reason on each printed line, if the design gets no layout.
-fn print_failure(design: Design, effort: Effort) -> List<(List<FieldId>, Text)>? {
-  _ = planner.lay_out(design, effort) catch answer {
-    lines = of_failure(design, answer).lines().map(line => copy line)
-    entries = lines[1..lines.size - 1].map(line => {
-      (names, some(why)) = line.cut_text(": ") else panic("expected a reason")
-      (names.words().map(name => field_named(design, name)), copy why)
-    })
-
-    count = entries.sum(((ids, _)) => ids.size)
-    expect count > 0
-    expect lines[0] == "no layout was found. Couldn't place {count.with_noun("field")}:"
-    return entries
-  }
-
-  none
-}
-
-test "a failure's last line is final just if the design is hopeless" (seed: u64) {
-  (meant, given) = sample(seed)
-  _ = planner.lay_out(given, 1) catch answer {
-    expect of_failure(given, answer).lines().last()
-      == if model.is_hopeless(meant) {
-        "No layout exists for this design."
-      } else {
-        "A layout may still exist. A higher --effort searches longer."
-      }
-
-    return
-  }
-
-  expect not model.is_hopeless(meant)
-}
-
-fn field_named(design: Design, name: Str) -> FieldId {
-  design.fields.find_where(field => field.name == name) else panic("there's no field {name}")
-}
-
-test "the fields that aren't named do fit, and no choice would lose less" (seed: u64) {
-  small = model.small_design(seed)
-  entries = print_failure(small, default_effort) else return
-  named = entries.flat_map(((ids, _)) => ids)
-  others = List.filled_by(small.fields.size, id => FieldId(id)).filter(id => not named.has(id))
-  expect named.size + others.size == small.fields.size
-  expect model.has_layout(model.keep_only(small, others))
-  expect model.loss(small, named) == model.least_loss(small)
-}
-
-test "each line of a failure names one whole group, with a reason that's true of it" (seed: u64) {
-  (meant, given) = sample(seed)
-  entries = print_failure(given, 1) else return
-  block_bits = 8 * meant.card.block_bytes
-  for (ids, why) in entries {
-    expect ids == model.tied_to(meant, ids[0])
-    bits = ids.sum(id => meant.fields[id].bits)
-    size = bits.with_noun("bit") + if ids.size > 1 { " that must change together" } else { "" }
-    one_block = Card { ..meant.card, sectors: 1, blocks_per_sector: 1 }
-    if bits > block_bits {
-      expect why == "{size} can't fit in a block of {block_bits}"
-    } else if not model.has_layout(Design { ..model.keep_only(meant, ids), card: one_block }) {
-      expect true_clashes(meant, ids).has(why)
-    } else {
-      // Which of these is true depends on a card that isn't printed, and `is_truthful` settles it.
-      expect why == "no block with the right access has room left for {size}"
-        or why == "no sector is free, and sharing one would give a station denied access"
-    }
-  }
-}
-
-fn true_clashes(design: Design, ids: [FieldId]) -> List<Text> {
-  var clashes = List<Text>()
-  for transaction in design.transactions {
-    station = design.stations[transaction.station]
-    for (action, used) in [
-      ("read", transaction.reads + transaction.writes),
-      ("write", transaction.writes),
-    ] {
-      for needed in used.filter(id => ids.has(id)).map(id => design.fields[id].name) {
-        for other in ids.map(id => design.fields[id]) {
-          allowed = if action == "read" { other.allowed.readers } else { other.allowed.writers }
-          if allowed.has(transaction.station) { continue }
-          clashes.push(
-            "must change together, but {station} has to {action} {needed}"
-              + " and may not {action} {other.name}"
-          )
-        }
-      }
-    }
-  }
-
-  clashes
 }
