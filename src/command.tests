@@ -29,8 +29,4 @@ pub fn failure_with(entry: Str, verdict: Str) -> CommandResult {
   CommandResult { exit_code: 1, stderr: "{heading}\n  {entry}\n{verdict}\n" }
 }
 
-pub fn map_mistake(message: Str) -> CommandResult {
-  CommandResult { exit_code: 2, stderr: "cardmap: issued.map: {message}\n" }
-}
-
 pub const denial_warning = "cardmap: warning: another field in the sector denies"

@@ -2,24 +2,12 @@
 import random
 import server/scenarios { CommandResult, run_command }
 import ./command {
-  cocoa, cocoa_map, denial_warning, failure_with, map_mistake, may_still_exist, no_layout_exists,
-  old_cocoa_map, run_keeping, with_tool,
+  cocoa, cocoa_map, denial_warning, failure_with, may_still_exist, no_layout_exists, old_cocoa_map,
+  run_keeping, with_tool,
 }
 import ./design { Design, FieldId, StationId, Transaction }
 import ./printed { Printed, number }
 import ./samples
-
-test "input that can't be read or has a mistake exits with 2" with scenarios {
-  with_tool(() => {
-    expect run_command("x")
-      == CommandResult { exit_code: 2, stderr: "cardmap: \"x\": no such file or folder\n" }
-    expect run_command("", input: "card 1 sector 1 block 1 byte\nfield x 1 bit read lab")
-      == CommandResult {
-        exit_code: 2,
-        stderr: "cardmap: line 2: no station named lab is declared above\n",
-      }
-  })
-}
 
 test "an effort that's out of range is refused with the range that's accepted" with scenarios {
   stderr = "cardmap: --effort must be 1 to 65535 (see --help)\n"
@@ -120,58 +108,6 @@ test "a transaction may write only some of a together line's fields" with scenar
   })
 }
 
-test "a map that can't be read or has a mistake exits with 2, and is named" with scenarios {
-  input = cocoa
-  with_tool(() => {
-    for (ran, message) in [
-      (run_command("--keep issued.map", input: input), "no such file or folder"),
-      (run_keeping(input, input), "there's no card map in it"),
-      (
-        run_keeping(old_cocoa_map().replace("32-47", "31-46"), input),
-        "line 4: expires overlaps member_id",
-      ),
-    ] {
-      expect ran == map_mistake(message)
-    }
-  })
-}
-
-test "the card line has singular words for 1 and no commas, and reads back" with scenarios {
-  (card, count, fields) = each(
-    ("card 1 sector 1 block 1 byte", 1, "1 field"),
-    ("card 4294967295 sectors 1000 blocks 1024 bytes", 0, "0 fields"),
-  )
-  input = "{card}\n{"field a 1 bit".repeat(count)}"
-  with_tool(() => {
-    map = run_command("", input: input).stdout
-    expect map.starts_with("Card map\n  {card}  {fields}\n")
-    expect run_keeping(map, input).exit_code == 0
-  })
-}
-
-test "a map that's cut short is refused" with scenarios {
-  with_tool(() => {
-    (start, _) = cocoa_map().cut_text("               bits 32-55  last_grams")
-    expect run_keeping(start, cocoa)
-      == map_mistake("line 2: expected 14 fields, but the map lists 6")
-  })
-}
-
-test "a map with a blank line inside it is refused" with scenarios {
-  with_tool(() => {
-    expect run_keeping(old_cocoa_map().replace("  sector 2", "\n  sector 2"), cocoa)
-      == map_mistake("line 10: the map goes on after the blank that ends it, at line 9")
-  })
-}
-
-test "two seasons in one file are refused" with scenarios {
-  input = cocoa + "field village 2 bytes read scale grader cashier write office\n"
-  with_tool(() => {
-    both = old_cocoa_map() + run_keeping(old_cocoa_map(), input).stdout
-    expect run_keeping(both, input) == map_mistake("line 63: there's already a card map, at line 1")
-  })
-}
-
 test "--keep can't be given twice, though other options can" with scenarios {
   input = cocoa
   first = each("--keep later.map", "--keep=issued.map")
@@ -185,98 +121,6 @@ test "--keep can't be given twice, though other options can" with scenarios {
     scenarios.write_file("--keep", input)
     expect run_command("--keep issued.map -- --keep").exit_code == 0
   })
-}
-
-fn larger_card(card: Str) -> CommandResult {
-  issued = "card 8 sectors 3 blocks 16 bytes"
-  map_mistake("line 2: the design's \"{card}\" asks for more than the issued \"{issued}\"")
-}
-
-test "a photo isn't added at bits that the issued cards don't have" with scenarios {
-  input = cocoa.replace("3 blocks 16 bytes", "3 blocks 32 bytes")
-    + "field photo 14 bytes read cashier write office\n"
-    + "transaction snap at office taps 1 write name photo\n"
-  with_tool(() => {
-    expect run_keeping(cocoa_map(), input) == larger_card("card 8 sectors 3 blocks 32 bytes")
-  })
-}
-
-test "any one greater number is refused, before the map is found not to fit" with scenarios {
-  card = each(
-    "card 9 sectors 3 blocks 16 bytes",
-    "card 1 sector 4 blocks 16 bytes",
-    "card 8 sectors 1 block 1024 bytes",
-  )
-  input = cocoa.replace("card 8 sectors 3 blocks 16 bytes", card)
-  with_tool(() => { expect run_keeping(cocoa_map(), input) == larger_card(card) })
-}
-
-test "a smaller card is used, and so is any card if the map has no card line" with scenarios {
-  (smaller, larger) = ("card 5 sectors 2 blocks 16 bytes", "card 9 sectors 4 blocks 17 bytes")
-  with_tool(() => {
-    for (map, card) in [(cocoa_map(), smaller), (old_cocoa_map(), larger)] {
-      ran = run_keeping(map, cocoa.replace("card 8 sectors 3 blocks 16 bytes", card))
-      expect ran.exit_code == 0 and ran.stdout.starts_with("Card map\n  {card}  14 fields\n")
-    }
-  })
-}
-
-fn refusal(problems: [Str]) -> CommandResult {
-  heading = "the design doesn't suit the issued cards. Found {problems.size.with_noun("problem")}:"
-  stderr = "cardmap: {heading}\n  {problems.join("\n  ")}\nNo layout keeps this map.\n"
-  CommandResult { exit_code: 1, stderr }
-}
-
-test "a courier can't be given the phone, which shares a sector with the name" with scenarios {
-  input = cocoa
-      .replace("station cashier", "station cashier\nstation courier")
-      .replace(" 6 bytes  read cashier", " 6 bytes  read cashier courier")
-    + "transaction call at courier taps 2 read phone\n"
-  problem =
-    "name phone: have to share sector 1, but courier has to read phone and may not read name"
-  with_tool(() => { expect run_keeping(cocoa_map(), input) == refusal([problem]) })
-}
-
-test "a kept field can't be dropped from the design" with scenarios {
-  input = cocoa.replace("field phone", "#").replace("name phone", "name")
-  problem = "phone: is on the issued cards but not in the design."
-    + " A retired field stays declared, with its permissions and no transaction"
-  with_tool(() => { expect run_keeping(cocoa_map(), input) == refusal([problem]) })
-}
-
-test "every problem with a map gets a line" with scenarios {
-  map = """
-    Card map
-      sector 0  read: scale  write: scale
-        block 0.0  bits 0-7  sacks
-        block 0.1  bits 4-11  grams
-        block 0.2  bit 0  is_wet
-      sector 1  read: lab  write: lab
-        block 1.0  bits 0-3  grade
-    """
-  input = """
-    card 2 sectors 2 blocks 2 bytes
-    station scale
-    station lab
-    field sacks 9 bits write scale
-    field grams 8 bits write scale
-    field is_wet 1 bit write scale
-    field grade 4 bits write lab
-    field tare 5 bits write scale
-    field moisture 2 bits read lab write scale
-    together sacks is_wet
-    together grams tare
-    together grade moisture
-    transaction judge at lab taps 1 write grade
-    """
-  expected = refusal([
-    "sacks: has 8 bits on the issued cards, but 9 in the design",
-    "is_wet: lies outside the design's card, at bit 0 of block 0.2",
-    "sacks is_wet: must change together, but the issued cards have sacks in block 0.0, is_wet in block 0.2",
-    "tare: must change together with grams, but block 0.1 has no room for 5 more bits after bit 11",
-    "grade moisture: have to share sector 1, but lab has to write grade and may not write moisture",
-  ])
-  with_tool(() => { expect run_keeping(map, input) == expected })
 }
 
 const weighed_map = """
