@@ -1,5 +1,5 @@
 import ./model
-import ./parse { parse, parse_map }
+import ./parse { map_of, parse }
 
 const sample = """
   card 2 sectors 2 blocks 2 bytes
@@ -23,7 +23,7 @@ const sample_map = """
   """
 
 fn conflicts_of(design: Str, map: Str = sample_map) -> List<Conflict> {
-  find(parse(design), parse_map(map) else panic("it's a map"))
+  find(parse(design), map_of(map))
 }
 
 expect conflicts_of(sample).is_empty()

@@ -19,13 +19,12 @@ fn map_mistake(message: Str) -> CommandResult {
 }
 
 test "a map that can't be read or has a mistake exits with 2, and is named" with scenarios {
-  input = cocoa
   with_tool(() => {
     for (ran, message) in [
-      (run_command("--keep issued.map", input: input), "no such file or folder"),
-      (run_keeping(input, input), "there's no card map in it"),
+      (run_command("--keep issued.map", input: cocoa), "no such file or folder"),
+      (run_keeping(cocoa, cocoa), "there's no card map in it"),
       (
-        run_keeping(old_cocoa_map().replace("32-47", "31-46"), input),
+        run_keeping(old_cocoa_map().replace("32-47", "31-46"), cocoa),
         "line 4: expires overlaps member_id",
       ),
     ] {

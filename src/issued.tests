@@ -1,10 +1,10 @@
-import ./parse { parse, parse_map }
+import ./parse { map_of, parse }
 
 type Fault = moved_bit | moved_block | resized | renamed | on_kept_bits | in_gap
 
 test "the check refuses a layout that doesn't keep the map" {
   var design = parse("card 1 sector 2 blocks 2 bytes\nfield old 4 bits\nfield new 2 bits")
-  map = parse_map("Card map\nsector 0 read: a write: a\nblock 0.0 bits 4-7 old") else panic("a map")
+  map = map_of("Card map\nsector 0 read: a write: a\nblock 0.0 bits 4-7 old")
   address = Address { sector: 0, block: 0 }
   var layout = Layout {
     places: [Place { address, first_bit: 4 }, Place { address, first_bit: 8 }],

@@ -103,16 +103,15 @@ test "an effort that's out of range is refused with the range that's accepted" w
 }
 
 test "--keep can't be given twice, though other options can" with scenarios {
-  input = cocoa
   first = each("--keep later.map", "--keep=issued.map")
   with_tool(() => {
     scenarios.write_file("later.map", cocoa_map())
-    expect run_keeping(cocoa_map(), input, first)
+    expect run_keeping(cocoa_map(), cocoa, first)
       == CommandResult { exit_code: 2, stderr: "cardmap: --keep was given twice (see --help)\n" }
-    expect run_command("--effort 1 --effort 10", input: input).stdout == cocoa_map()
+    expect run_command("--effort 1 --effort 10", input: cocoa).stdout == cocoa_map()
 
     // After --, it's the design's name.
-    scenarios.write_file("--keep", input)
+    scenarios.write_file("--keep", cocoa)
     expect run_command("--keep issued.map -- --keep").exit_code == 0
   })
 }

@@ -168,6 +168,11 @@ const sample_map = """
     sector 0  read: (nobody)  write: lab
   """
 
+// Returns the map in a text that's known to have one, with no mistake.
+pub fn map_of(text: Str) -> IssuedMap {
+  (parse_map(text) catch _ { none }) else panic("expected a card map in: {text}")
+}
+
 fn slot_at(sector: Size, block: Size, first_bit: Size, bits: Size) -> Slot {
   Slot { place: Place { address: Address { sector, block }, first_bit }, bits }
 }

@@ -1,6 +1,6 @@
 import random
 import ./model
-import ./parse { parse, parse_map }
+import ./parse { map_of, parse }
 import ./tap { Tap }
 
 fn plan(text: Str) -> Layout { lay_out(parse(text), search.default_effort) }
@@ -115,7 +115,7 @@ test "the more common tap gets its fields in one block" {
 
 // Returns each field's sector, block and first bit.
 fn places_keeping(design: Str, map: Str) -> List<(Size, Size, Size)> {
-  issued = parse_map("Card map\n{map}") else panic("it's a map")
+  issued = map_of("Card map\n{map}")
   lay_out(parse(design), search.default_effort, issued).places
     .map(place => { (place.address.sector, place.address.block, place.first_bit) })
 }

@@ -3,7 +3,7 @@
 import random
 import ./conflict
 import ./model
-import ./parse { parse, parse_map }
+import ./parse { map_of, parse, parse_map }
 import ./planner
 import ./printed { Printed, Step, number, sector_of }
 import ./samples
@@ -40,7 +40,7 @@ fn last_season(design: Design, seed: u64) -> Design {
 }
 
 fn print_layout(design: Design, old_output: Str?, grants_unused: Bool = false) -> Text? {
-  issued = old_output.map(text => (parse_map(text) catch _ { none }) else panic("it reads back"))
+  issued = old_output.map(text => map_of(text))
   if issued is some(map) and not conflict.find(design, map).is_empty() { return none }
   var planned = planner.lay_out(design, 1, issued else IssuedMap {}) catch _ { return none }
   if grants_unused { planned.grant_unused(design) }
@@ -91,7 +91,7 @@ test "however a saved map is damaged, it's refused or gives every issued field" 
   (_, given) = sample(seed)
   old_output = print_layout(last_season(given, seed), none) else return
   output = print_layout(given, old_output) else return
-  whole = parse_map(output) else panic("it reads back")
+  whole = map_of(output)
   both_seasons = ["", "\n", "\u{feff}"].map(between => old_output + between + output)
   for text in damaged_copies(output) + both_seasons {
     if (parse_map(text) catch _ { none }) is some(map) { expect map.slots == whole.slots }

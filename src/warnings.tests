@@ -4,7 +4,7 @@ import ./command { denial_warning, run_keeping, with_tool }
 import ./conflict
 import ./design { Design, FieldId, StationId, Transaction }
 import ./issued { IssuedMap }
-import ./parse { parse_map }
+import ./parse { map_of }
 import ./printed { Printed, number }
 import ./samples
 
@@ -80,7 +80,7 @@ test "there's a warning of just the permissions that next season couldn't use" (
       return
     }
 
-    map = parse_map(ran.stdout) else panic("it reads back")
+    map = map_of(ran.stdout)
     var expected = ""
     for station, name in design.stations {
       for action in ["read", "write"] {
