@@ -75,30 +75,6 @@ test "fills every bit of a card whose blocks were cut up at random" {
   expect obstacles("card 4 sectors 2 blocks 16 bytes\n{fields}").is_empty()
 }
 
-// Returns each field's block, as the model numbers them.
-fn block_numbers(design: Design, planned: Layout) -> List<Int> {
-  planned.places.map(place => {
-    place.address.sector * design.card.blocks_per_sector + place.address.block
-  })
-}
-
-test "a small design gets the best layout that trying every way finds, if it has one" (seed: u64) {
-  small = model.small_design(seed)
-  var costs = List<(Int, Int, Int)>()
-  model.each_legal(small, blocks => costs.push(model.cost(small, blocks)))
-  planned = lay_out(small, search.default_effort) catch failure {
-    expect costs.is_empty() and not failure.unplaced.is_empty()
-    return
-  }
-
-  blocks = block_numbers(small, planned)
-  expect model.cost(small, blocks) == costs.min()
-
-  // The stations' lists take the time that the search counted on.
-  listed_ms = small.transactions.sum(each => each.taps * Tap.plan(planned, each).ms())
-  expect listed_ms == model.cost(small, blocks).0
-}
-
 test "the more common tap gets its fields in one block" {
   (weigh, pay, partner) = each((100, 1, 1), (1, 100, 2))
   planned = plan("""
@@ -160,26 +136,44 @@ test "new sectors and blocks take the lowest unused numbers, on a card of any si
     == [(1, 0, 0), (0, 0, 0), (1, 1, 0), (2, 0, 0), (1, 2, 0), (4294967294, 4294967294, 7)]
 }
 
+// Lays out a design, and expects the best layout that trying every way finds. If there's none, it
+// returns the fields that are named.
+fn expect_best(design: Design, map: IssuedMap) -> List<FieldId>? {
+  var costs = List<(Int, Int, Int)>()
+  model.each_legal(design, blocks => costs.push(model.cost(design, blocks)), map)
+  planned = lay_out(design, search.default_effort, map) catch failure {
+    expect costs.is_empty() and not failure.unplaced.is_empty()
+    return failure.unplaced.flat_map(entry => entry.fields)
+  }
+
+  // The model numbers blocks across the card.
+  blocks = planned.places.map(place => {
+    place.address.sector * design.card.blocks_per_sector + place.address.block
+  })
+
+  cost = model.cost(design, blocks)
+  expect cost == costs.min()
+  expect planned.places.map(place => Int(place.first_bit)) == model.first_bits(design, map, blocks)
+
+  // The stations' lists take the time that the search counted on.
+  expect design.transactions.sum(each => each.taps * Tap.plan(planned, each).ms()) == cost.0
+  none
+}
+
+test "a small design gets the best layout that trying every way finds, if it has one" (seed: u64) {
+  _ = expect_best(model.small_design(seed), IssuedMap {})
+}
+
 test "around a kept map, a small design gets the best answer that trying every way finds" (
   seed: u64,
 ) {
   small = model.small_design(seed)
   map = model.small_map(small, seed)
   if not model.can_keep(small, map) { return }
-  var costs = List<(Int, Int, Int)>()
-  model.each_legal(small, blocks => costs.push(model.cost(small, blocks)), map)
-  planned = lay_out(small, search.default_effort, map) catch failure {
-    expect costs.is_empty()
-    named = failure.unplaced.flat_map(entry => entry.fields)
-    others = List.filled_by(small.fields.size, id => FieldId(id)).filter(id => not named.has(id))
-    expect model.has_layout(model.keep_only(small, others), map)
-    expect model.loss(small, named) == model.least_loss(small, map)
-    return
-  }
-
-  blocks = block_numbers(small, planned)
-  expect model.cost(small, blocks) == costs.min()
-  expect planned.places.map(place => Int(place.first_bit)) == model.first_bits(small, map, blocks)
+  named = expect_best(small, map) else return
+  others = List.filled_by(small.fields.size, id => FieldId(id)).filter(id => not named.has(id))
+  expect model.has_layout(model.keep_only(small, others), map)
+  expect model.loss(small, named) == model.least_loss(small, map)
 }
 
 test "among many kept blocks, new fields get the best layout that trying every way finds" (
@@ -187,9 +181,5 @@ test "among many kept blocks, new fields get the best layout that trying every w
 ) {
   set_time_limit(120s)
   (season, map) = model.second_season(seed)
-  var costs = List<(Int, Int, Int)>()
-  model.each_legal(season, blocks => costs.push(model.cost(season, blocks)), map)
-  least = costs.min() else return
-  planned = lay_out(season, search.default_effort, map)
-  expect model.cost(season, block_numbers(season, planned)) == least
+  _ = expect_best(season, map)
 }
