@@ -25,6 +25,36 @@ test "a kept field can't be dropped from the design" with scenarios {
   with_tool(() => { expect run_keeping(cocoa_map(), input) == refusal([problem]) })
 }
 
+test "a group can't span two kept blocks, or overfill one" with scenarios {
+  map = """
+    Card map
+      card 2 sectors 2 blocks 4 bytes  2 fields
+      sector 0  read: scale  write: scale
+        block 0.0  bits 0-23  grams
+        block 0.1  bits 8-17  sacks
+    """
+  design = """
+    card 2 sectors 2 blocks 4 bytes
+    station scale
+    field grams 3 bytes write scale
+    field sacks 10 bits write scale
+
+    """
+  (lines, problem) = each(
+    (
+      "together grams sacks",
+      "grams sacks: must change together, but the issued cards have grams in block 0.0, sacks in block 0.1",
+    ),
+    (
+      "field tare 15 bits write scale\ntogether sacks tare",
+      "tare: must change together with sacks, but block 0.1 has no room for 15 more bits after bit 17",
+    ),
+  )
+  with_tool(() => {
+    expect run_keeping(map, design + lines) == refusal([problem])
+  })
+}
+
 test "every problem with a map gets a line" with scenarios {
   map = """
     Card map

@@ -127,6 +127,20 @@ test "a field that's too wide is final, though the card has bits to spare" with 
   })
 }
 
+test "a group with two writers is named, though the card has room for both" with scenarios {
+  input = """
+    card 4 sectors 2 blocks 8 bytes
+    station scale
+    station grader
+    field sacks 10 bits read grader write scale
+    field grade 2 bits read scale write grader
+    together sacks grade
+    transaction weigh at scale taps 40 write sacks
+    """
+  entry = "sacks grade: must change together, but scale has to write sacks and may not write grade"
+  expect_failure(input, entry, no_layout_exists)
+}
+
 test "a clash or a wide group is final, even on the largest card" with scenarios {
   (size, reason) = each(
     ("1 bit", "must change together, but scale has to write a and may not write b"),

@@ -14,6 +14,28 @@ test "input that can't be read or has a mistake exits with 2" with scenarios {
   })
 }
 
+test "a denied write or a lone CR is a mistake on its line" with scenarios {
+  design = """
+    card 4 sectors 2 blocks 8 bytes
+    station scale
+    station grader
+    field sacks 10 bits read grader write scale
+    field grade 2 bits read scale write grader
+
+    """
+  (line, message) = each(
+    ("transaction weigh at scale taps 40 write sacks grade", "scale may not write grade"),
+    (
+      "# The totals:\rtogether sacks grade",
+      "expected a line that ends with LF or CR LF, but found the line break U+000D",
+    ),
+  )
+  with_tool(() => {
+    expect run_command("", input: "{design}{line}\n")
+      == CommandResult { exit_code: 2, stderr: "cardmap: line 6: {message}\n" }
+  })
+}
+
 fn map_mistake(message: Str) -> CommandResult {
   CommandResult { exit_code: 2, stderr: "cardmap: issued.map: {message}\n" }
 }

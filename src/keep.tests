@@ -141,6 +141,55 @@ test "new fields fill a kept block, whose sector gets a new reader" with scenari
   })
 }
 
+test "on a smaller card, new fields skip a gap, and stations that are gone lose access"
+    with scenarios {
+  map = """
+    Card map
+      card 8 sectors 3 blocks 16 bytes  2 fields
+      sector 1  read: scale lab Depot  write: scale lab
+        block 1.1  bits 24-33  sacks
+                   bits 0-15   grams
+    """
+  input = """
+    card 2 sectors 2 blocks 8 bytes
+    station scale
+    field day 2 bytes write scale
+    field is_wet 1 bit write scale
+    field grams 2 bytes write scale
+    field sacks 10 bits write scale
+    transaction weigh at scale taps 40 write day is_wet grams sacks
+    """
+  stdout = """
+    Card map
+      card 2 sectors 2 blocks 8 bytes  4 fields
+      sector 1  read: scale  write: scale
+        block 1.1  bits 0-15   grams
+                   bits 24-33  sacks
+                   bit 34      is_wet
+                   bits 40-55  day
+
+    Changes to issued cards
+      grant  sector 1  read: scale  write: scale
+      add    block 1.1  is_wet day
+
+    Station scale
+      weigh: 40 taps of 14 ms
+        open   sector 1
+        write  block 1.1  grams sacks is_wet day
+
+    Uses 1 block in 1 of 2 sectors. Total time for 40 taps: 560 ms.
+
+    """
+  stderr = """
+    cardmap: warning: sector 1 loses read: Depot lab
+    cardmap: warning: sector 1 loses write: lab
+
+    """
+  with_tool(() => {
+    expect run_keeping(map, input) == CommandResult { stdout, stderr }
+  })
+}
+
 test "a grant changes with its stations, and not with their order" with scenarios {
   input = """
     card 1 sector 1 block 8 bytes

@@ -95,6 +95,68 @@ test "a transaction may write only some of a together line's fields" with scenar
   })
 }
 
+test "two together lines with a field in common share a block, in a design with CR LF"
+    with scenarios {
+  design = """
+    \u{feff}# Two together lines share grams, so all three fields share a block.
+    card 2 sectors 2 blocks 4 bytes
+    station scale
+    station auditor
+
+    field is_wet\t1 bit read auditor write scale
+    field grams 2 bytes read auditor write scale  # this season
+    field sacks 7 bits read auditor write scale
+    field receipt 4 bytes read auditor write scale
+    together is_wet grams
+    together grams sacks
+    transaction weigh at scale taps 1200 read sacks write grams receipt sacks
+    transaction audit at auditor taps 0 read receipt
+
+    """
+  stdout = """
+    Card map
+      card 2 sectors 2 blocks 4 bytes  4 fields
+      sector 0  read: scale auditor  write: scale
+        block 0.0  bits 0-15   grams
+                   bit 16      is_wet
+                   bits 17-23  sacks
+        block 0.1  bits 0-31   receipt
+
+    Station scale
+      weigh: 1,200 taps of 25 ms
+        open   sector 0
+        read   block 0.0  sacks (to keep is_wet)
+        write  block 0.1  receipt
+        write  block 0.0  grams sacks
+        If the tap ends early, only some of these 2 writes may be done.
+
+    Station auditor
+      audit: 0 taps of 9 ms
+        open  sector 0
+        read  block 0.1  receipt
+
+    Uses 2 blocks in 1 of 2 sectors. Total time for 1,200 taps: 30,000 ms.
+
+    """
+  with_tool(() => {
+    expect run_command("--effort 1 --effort 20 -", input: design.replace("\n", "\r\n"))
+      == CommandResult { stdout }
+  })
+}
+
+test "a design with no fields gets an empty map" with scenarios {
+  stdout = """
+    Card map
+      card 1 sector 1 block 1 byte  0 fields
+
+    Uses 0 blocks in 0 of 1 sector. Total time for 0 taps: 0 ms.
+
+    """
+  with_tool(() => {
+    expect run_command("", input: "card 1 sector 1 block 1 byte\n") == CommandResult { stdout }
+  })
+}
+
 test "an effort that's out of range is refused with the range that's accepted" with scenarios {
   stderr = "cardmap: --effort must be 1 to 65535 (see --help)\n"
   with_tool(() => {
