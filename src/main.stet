@@ -8,10 +8,11 @@ import ./conflict
 import ./design { Card }
 import ./issued { IssuedMap, suits_card_line }
 import ./layout { Layout }
-import ./parse { Mistake, check_card, parse, parse_map }
+import ./parse { check_card, parse, parse_map }
 import ./planner
 import ./report
 import ./search
+import ./words { Mistake }
 
 // Lays out a member card's fields in blocks and sectors.
 data Options {

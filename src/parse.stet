@@ -1,49 +1,24 @@
 // Reads a design from its text, which has one statement on each line.
 part parse_map
 
-import ./design { Access, Card, Count, Design, Field, FieldId, StationId, Transaction, amount }
+import ./design { Access, Card, Design, Field, FieldId, StationId, Transaction, amount }
 import ./issued { CardLine, Grant, IssuedMap, Slot }
 import ./layout { Address, Place }
-
-pub data Mistake { line_number: Int, message: Text }
-
-// A mistake in the line that's being read.
-type Problem { message: Text }
-
-const name_bytes = ascii_set_where(c => c.is_letter() or c.is_digit() or c == '_' or c == '-')
+import ./words { Mistake, Problem, Words, read_lines }
 
 pub fn parse(text: Str) -> Design {
   var parser: Parser? = none
-  for index, line in text.trim_prefix("\u{feff}").lines() {
-    var words = Words { items: line.cut('#').0.words().list() }
-    {
-      check_is_one_line(line)
-      if words.is_done() { continue }
-      if edit parser is some(started) {
-        started.add_statement(edit words)
-      } else {
-        parser = Parser { design: Design { card: parse_card(edit words) } }
-      }
-
-      if not words.is_done() { fail words.expected("the end of the line") }
-    } catch problem {
-      fail Mistake { line_number: index + 1, message: problem.message }
+  read_lines(text.trim_prefix("\u{feff}").lines(), 1, has_comments: true, (edit words) => {
+    if words.is_done() { return }
+    if edit parser is some(started) {
+      started.add_statement(edit words)
+    } else {
+      parser = Parser { design: Design { card: parse_card(edit words) } }
     }
-  }
+  })
 
   finished = parser else fail Mistake { line_number: 1, message: "expected a card line" }
   finished.design
-}
-
-// Some editors show these characters as the end of a line and others don't. So there's no telling
-// whether what follows one is a statement, or the rest of a comment.
-fn check_is_one_line(line: Str) {
-  for char in line.trim().chars {
-    if char is '\r' | '\u{b}' | '\u{c}' | '\u{85}' | '\u{2028}' | '\u{2029}' {
-      found = "the line break U+{Int(char).hex(4).upper_ascii()}"
-      fail Problem { message: "expected a line that ends with LF or CR LF, but found {found}" }
-    }
-  }
 }
 
 // card 16 sectors 3 blocks 16 bytes
@@ -159,53 +134,4 @@ fn Names.list(self, edit words: Words) -> List<Size> {
 
 fn Names.list_after(self, keyword: Str, edit words: Words) -> List<Size> {
   if words.skip(keyword) { @list(edit words) } else { [] }
-}
-
-// The words of one line, and how many of them have been read.
-type Words { items: List<Str>, at: Size = 0 }
-
-fn Words.is_done(self) -> Bool { @at == @items.size }
-
-// Returns the next word, which is empty at the end of the line.
-fn Words.peek(self) -> Str { @items.get(@at) else "" }
-
-fn Words.skip(edit self, word: Str) -> Bool {
-  if @peek() != word { return false }
-  @at += 1
-  true
-}
-
-fn Words.skip_unit(edit self, singular: Str) -> Bool { @skip(singular) or @skip("{singular}s") }
-
-fn Words.name(edit self, kind: Str) -> Text {
-  word = copy @peek()
-  if word is "" | "read" | "write" { fail @expected("a {kind}'s name") }
-  if not word.bytes.all(byte => name_bytes.has(byte)) {
-    fail @expected("a name made of a to z, A to Z, digits, _ and -")
-  }
-
-  @at += 1
-  word
-}
-
-fn Words.number(edit self, least: u32) -> u32 {
-  if @peek().to_u64() is some(number) and least <= number <= u32.max_value() {
-    @at += 1
-    return u32(number)
-  }
-
-  fail @expected("a number from {least} to {u32.max_value()}")
-}
-
-fn Words.count(edit self) -> Count { @number(1) }
-
-fn Words.count_of(edit self, unit: Str) -> Count {
-  count = @count()
-  if not @skip_unit(unit) { fail @expected("{unit}s") }
-  count
-}
-
-fn Words.expected(self, what: Str) -> Problem {
-  found = if @is_done() { "the line ends" } else { "found \"{@peek()}\"" }
-  Problem { message: "expected {what}, but {found}" }
 }

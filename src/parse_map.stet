@@ -10,30 +10,21 @@ pub fn parse_map(text: Str) -> IssuedMap? {
   lines = text.trim_prefix("\u{feff}").lines()
   heading = try lines.find_where(is_heading)
   check_is_only_map(lines, heading)
+  rest = lines[heading..]
+  map_size = rest.find_where(line => line.is_blank()) else rest.size
+  heading_number = heading + 1
   var parser = MapParser {}
-  for index in heading..lines.size {
-    line = lines[index]
-    if line.is_blank() {
-      check_has_ended(lines, index)
-      break
+  read_lines(rest[..map_size], heading_number, has_comments: false, (edit words) => {
+    if words.line_number == heading_number {
+      words.skip_rest()
+    } else if words.line_number == heading_number + 1 and words.peek() == "card" {
+      parser.add_card_line(edit words)
+    } else {
+      parser.add_line(edit words)
     }
+  })
 
-    var words = Words { items: line.words().list() }
-    {
-      check_is_one_line(line)
-      if index == heading { continue }
-      if index == heading + 1 and words.peek() == "card" {
-        parser.add_card_line(edit words, index + 1)
-      } else {
-        parser.add_line(edit words, index + 1)
-      }
-
-      if not words.is_done() { fail words.expected("the end of the line") }
-    } catch problem {
-      fail Mistake { line_number: index + 1, message: problem.message }
-    }
-  }
-
+  check_has_ended(lines, heading + map_size)
   parser.check_overlaps()
   parser.check_field_count()
   parser.issued
@@ -70,48 +61,45 @@ type MapParser {
   line_numbers: Map<Text, Int> = Map(),
 }
 
-fn MapParser.add_line(edit self, edit words: Words, line_number: Int) {
+fn MapParser.add_line(edit self, edit words: Words) {
   if words.skip("sector") {
     @add_sector(edit words)
   } else {
     if words.skip("block") { @add_block(edit words) }
-    @add_field(edit words, line_number)
+    @add_field(edit words)
   }
 }
 
 // card 8 sectors 3 blocks 16 bytes  14 fields
-fn MapParser.add_card_line(edit self, edit words: Words, line_number: Int) {
+fn MapParser.add_card_line(edit self, edit words: Words) {
   card = parse_card(edit words)
-  field_count = map_number(words.peek()) else fail words.expected("the number of fields")
-  words.at += 1
+  field_count = words.value("the number of fields", map_number)
   if not words.skip_unit("field") { fail words.expected("fields") }
-  @issued.card_line = CardLine { card, field_count, line_number }
+  @issued.card_line = CardLine { card, field_count, line_number: words.line_number }
 }
 
 // sector 0  read: office scale  write: office
 fn MapParser.add_sector(edit self, edit words: Words) {
-  sector = map_number(words.peek()) else fail words.expected("a sector's number")
-  words.at += 1
+  sector = words.value("a sector's number", map_number)
   if @issued.grants.has(sector) { fail Problem { message: "sector {sector} is given twice" } }
-  readers = words.stations_after("read:")
-  @issued.grants[sector] = Grant { readers, writers: words.stations_after("write:") }
+  readers = stations_after("read:", edit words)
+  @issued.grants[sector] = Grant { readers, writers: stations_after("write:", edit words) }
   (@sector, @block) = (sector, none)
 }
 
-fn Words.stations_after(edit self, label: Str) -> Set<Text> {
-  if not @skip(label) { fail @expected(label) }
+fn stations_after(label: Str, edit words: Words) -> Set<Text> {
+  if not words.skip(label) { fail words.expected(label) }
   var names = Set<Text>()
-  if @skip("(nobody)") { return names }
+  if words.skip("(nobody)") { return names }
   loop {
-    names.add(@name("station"))
-    if @is_done() or @peek() == "write:" { return names }
+    names.add(words.name("station"))
+    if words.is_done() or words.peek() == "write:" { return names }
   }
 }
 
 // block 0.1
 fn MapParser.add_block(edit self, edit words: Words) {
-  (sector, block) = number_pair(words.peek(), '.') else fail words.expected("a block such as 0.1")
-  words.at += 1
+  (sector, block) = words.value("a block such as 0.1", word => number_pair(word, '.'))
   address = Address { sector, block }
   if @blocks.has(address) {
     fail Problem { message: "block {sector}.{block} is given twice" }
@@ -126,30 +114,27 @@ fn MapParser.add_block(edit self, edit words: Words) {
 }
 
 // bits 32-47  expires
-fn MapParser.add_field(edit self, edit words: Words, line_number: Int) {
+fn MapParser.add_field(edit self, edit words: Words) {
   address = @block else fail words.expected("sector or block")
-  (first_bit, last_bit) = words.bit_range()
+  (first_bit, last_bit) = parse_bit_range(edit words)
   name = words.name("field")
   if @issued.slots.has(name) { fail Problem { message: "{name} is given twice" } }
   @issued.slots[name] = Slot { place: Place { address, first_bit }, bits: last_bit - first_bit + 1 }
-  @line_numbers[name] = line_number
+  @line_numbers[name] = words.line_number
 }
 
 // Reads `bit 48` or `bits 32-47`, and returns the first bit and the last.
-fn Words.bit_range(edit self) -> (Size, Size) {
-  if @skip("bit") {
-    bit = map_number(@peek()) else fail @expected("a bit's number")
-    @at += 1
+fn parse_bit_range(edit words: Words) -> (Size, Size) {
+  if words.skip("bit") {
+    bit = words.value("a bit's number", map_number)
     return (bit, bit)
   }
 
-  if not @skip("bits") { fail @expected("bit or bits") }
-  if number_pair(@peek(), '-') is some((first, last)) and first <= last {
-    @at += 1
-    return (first, last)
-  }
-
-  fail @expected("the first and last bits, such as 32-47")
+  if not words.skip("bits") { fail words.expected("bit or bits") }
+  words.value("the first and last bits, such as 32-47", word => {
+    (first, last) = try number_pair(word, '-')
+    if first <= last { (first, last) } else { none }
+  })
 }
 
 // A bit's number may be larger than any number in a design. One more than it is a Size too.
