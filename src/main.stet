@@ -3,16 +3,13 @@
 // Reads a member card's design, and prints a card map and each station's read and write list.
 import cli
 import io
-import system
 import ./conflict
-import ./design { Card }
+import ./input
 import ./issued { IssuedMap, suits_card_line }
 import ./layout { Layout }
-import ./parse { check_card, parse, parse_map }
 import ./planner
 import ./report
 import ./search
-import ./words { Mistake }
 
 // Lays out a member card's fields in blocks and sectors.
 data Options {
@@ -38,20 +35,7 @@ fn is_keep_repeated() -> Bool {
   args[..operands_start].count(arg => arg == "--keep" or arg.starts_with("--keep=")) > 1
 }
 
-fn read_text(file: cli.FileOrDash?) -> Text {
-  // Only a comment can have anything but ASCII, so its encoding doesn't matter.
-  io.reader_or_stdin(file?.path()).read_all().utf8_lossy()
-}
-
-type NoCardMap {}
-
-fn read_map(file: cli.File, card: Card) -> IssuedMap {
-  claim if succeeds { suits_card_line(card, result) }
-
-  map = parse_map(io.reader(file.path()).read_all().utf8_lossy()) else fail NoCardMap {}
-  check_card(card, map)
-  map
-}
+fn refuse(problem: input.BadInput) -> u8 { io.report(bad_input, "cardmap: {problem.message}") }
 
 fn main() -> u8 {
   // If no layout is found, the command says so, exits with 1 and prints no map.
@@ -64,7 +48,7 @@ fn main() -> u8 {
 
   // With --keep, a map is only printed if it keeps the one that was read.
   claim before report.of_layout(_, _, kept) {
-    if kept is some(map) { read_map returned map } else { read_map never called }
+    if kept is some(map) { input.read_map returned map } else { input.read_map never called }
   }
 
   // A map is never used with another number of fields than its card line's, or for a larger card.
@@ -89,31 +73,15 @@ fn main() -> u8 {
     return cli.report(cli.invalid("cardmap", "--keep was given twice"))
   }
 
-  text = read_text(options.file) catch e { return io.report(bad_input, "cardmap: {e}") }
-  design = parse(text) catch mistake {
-    message = system.unquoted_line(mistake.message)
-    return io.report(bad_input, "cardmap: line {mistake.line_number}: {message}")
-  }
+  design = input.read_design(options.file) catch e { return refuse(e) }
+  issued = options.keep.map(file => input.read_map(file, design.card)) catch e { return refuse(e) }
 
-  var issued: IssuedMap? = none
-  if options.keep is some(file) {
-    map = read_map(file, design.card) catch e {
-      return io.report(bad_input, match e {
-        io.Error(error) => "cardmap: {system.unquoted_line(error.unquoted())}"
-        NoCardMap(_) => "cardmap: {file}: there's no card map in it"
-        Mistake(mistake) => {
-          "cardmap: {file}: line {mistake.line_number}: {system.unquoted_line(mistake.message)}"
-        }
-      })
-    }
-
+  if issued is some(map) {
     conflicts = conflict.find(design, map)
     if not conflicts.is_empty() {
       io.print_error("cardmap: {report.of_conflicts(design, map, conflicts)}")
       return no_layout
     }
-
-    issued = map
   }
 
   var layout = planner.lay_out(design, options.effort, issued else IssuedMap {}) catch failure {

@@ -172,14 +172,3 @@ fn MapParser.check_field_count(self) {
   message = "expected {amount(line.field_count, "field")}, but the map lists {@issued.slots.size}"
   fail Mistake { line_number: line.line_number, message }
 }
-
-// Refuses a design's card if it could put a field where the issued cards have no bits.
-pub fn check_card(card: Card, issued: IssuedMap) {
-  line = issued.card_line else return
-  if card.sectors > line.card.sectors
-      or card.blocks_per_sector > line.card.blocks_per_sector
-      or card.block_bytes > line.card.block_bytes {
-    message = "the design's \"{card.line()}\" asks for more than the issued \"{line.card.line()}\""
-    fail Mistake { line_number: line.line_number, message }
-  }
-}
