@@ -26,7 +26,8 @@ pub fn Grant.of(design: Design, access: Access) -> Grant {
 // What a map says of itself under its heading: the card that it's for, and how many fields it has.
 pub data CardLine { card: Card, field_count: Size, line_number: Int }
 
-// An empty map keeps nothing, as when no cards have been issued.
+// Without `--keep` there's none, which isn't the same as an empty one. A MAP that lists no fields
+// still has cards to bring up to date, so the changes to them are printed.
 pub data IssuedMap {
   // Older maps have none, and one that's written by hand needn't.
   card_line: CardLine? = none,

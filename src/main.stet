@@ -5,7 +5,7 @@ import cli
 import io
 import ./conflict
 import ./input
-import ./issued { IssuedMap, suits_card_line }
+import ./issued { suits_card_line }
 import ./layout { Layout }
 import ./planner
 import ./report
@@ -53,7 +53,9 @@ fn main() -> u8 {
 
   // A map is never used with another number of fields than its card line's, or for a larger card.
   claim before conflict.find(given, map) { suits_card_line(given.card, map) }
-  claim before planner.lay_out(given, _, map) { suits_card_line(given.card, map) }
+  claim before planner.lay_out(given, _, kept) {
+    if kept is some(map) { suits_card_line(given.card, map) }
+  }
 
   // Whatever is granted, each field is printed where it was laid out.
   claim before report.of_layout(_, layout, _) {
@@ -84,7 +86,7 @@ fn main() -> u8 {
     }
   }
 
-  var layout = planner.lay_out(design, options.effort, issued else IssuedMap {}) catch failure {
+  var layout = planner.lay_out(design, options.effort, issued) catch failure {
     io.print_error("cardmap: {report.of_failure(design, failure)}")
     return no_layout
   }

@@ -7,18 +7,19 @@ import ./layout { Address, Layout, Place, is_sound }
 import ./packing { Packing }
 import ./search
 
-// The design has to have no conflict with the issued map.
-pub fn lay_out(design: Design, effort: search.Effort, issued: IssuedMap = IssuedMap {}) -> Layout {
-  claim if succeeds { is_sound(design, result) and keeps(design, issued, result) }
+// The design has to have no conflict with the issued map, if there is one.
+pub fn lay_out(design: Design, effort: search.Effort, issued: IssuedMap?) -> Layout {
+  claim if succeeds { is_sound(design, result) }
+  claim if succeeds and issued is some(map) { keeps(design, map, result) }
   claim if fails answer {
     not answer.unplaced.is_empty() and is_truthful(design, answer)
   }
 
   claim if fails answer {
-    every id, field in design.fields { answer.kept.get(id) == issued.slots.get(field.name) }
+    every id, field in design.fields { answer.kept.get(id) == issued?.slots.get(field.name) }
   }
 
-  kept = issued.kept_fields(design)
+  kept: KeptFields = issued?.kept_fields(design) else Map()
   var unplaced = List<Unplaced>(), placeable = List<Bundle>()
   for bundle in bundle_fields(design, kept) {
     if own_obstacle(design, bundle) is some(obstacle) {
@@ -48,7 +49,10 @@ pub fn lay_out(design: Design, effort: search.Effort, issued: IssuedMap = Issued
 
   proposed = arrange(design, kept, packed)
   if not proposed.passes_check(design) { panic("the search proposed a layout that breaks a rule") }
-  if not issued.is_kept_by(design, proposed) { panic("the proposed layout doesn't keep the map") }
+  if issued is some(map) and not map.is_kept_by(design, proposed) {
+    panic("the proposed layout doesn't keep the map")
+  }
+
   proposed
 }
 

@@ -3,7 +3,7 @@ import ./model
 import ./parse { map_of, parse }
 import ./tap { Tap }
 
-fn plan(text: Str) -> Layout { lay_out(parse(text), search.default_effort) }
+fn plan(text: Str) -> Layout { lay_out(parse(text), search.default_effort, none) }
 
 fn obstacles(text: Str) -> List<(List<FieldId>, Obstacle)> {
   _ = plan(text) catch NoLayout(e) { return e.unplaced.map(each => (each.fields, each.obstacle)) }
@@ -138,10 +138,11 @@ test "new sectors and blocks take the lowest unused numbers, on a card of any si
 
 // Lays out a design, and expects the best layout that trying every way finds. If there's none, it
 // returns the fields that are named.
-fn expect_best(design: Design, map: IssuedMap) -> List<FieldId>? {
+fn expect_best(design: Design, issued: IssuedMap?) -> List<FieldId>? {
+  map = issued else IssuedMap {}  // The model only asks which fields are kept.
   var costs = List<(Int, Int, Int)>()
   model.each_legal(design, blocks => costs.push(model.cost(design, blocks)), map)
-  planned = lay_out(design, search.default_effort, map) catch failure {
+  planned = lay_out(design, search.default_effort, issued) catch failure {
     expect costs.is_empty() and not failure.unplaced.is_empty()
     return failure.unplaced.flat_map(entry => entry.fields)
   }
@@ -161,7 +162,7 @@ fn expect_best(design: Design, map: IssuedMap) -> List<FieldId>? {
 }
 
 test "a small design gets the best layout that trying every way finds, if it has one" (seed: u64) {
-  _ = expect_best(model.small_design(seed), IssuedMap {})
+  _ = expect_best(model.small_design(seed), none)
 }
 
 test "around a kept map, a small design gets the best answer that trying every way finds" (

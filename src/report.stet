@@ -9,7 +9,7 @@ import ./issued { Grant, IssuedMap, is_on_issued_cards, keeps }
 import ./layout { Address, Layout, is_sound }
 import ./tap { Tap }
 
-pub fn of_layout(design: Design, layout: Layout, issued: IssuedMap? = none) -> Text {
+pub fn of_layout(design: Design, layout: Layout, issued: IssuedMap?) -> Text {
   // No map is printed for a layout that breaks a rule.
   proved require is_sound(design, layout)
   proved require if issued is some(map) { keeps(design, map, layout) }

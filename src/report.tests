@@ -42,7 +42,7 @@ fn last_season(design: Design, seed: u64) -> Design {
 fn print_layout(design: Design, old_output: Str?, grants_unused: Bool = false) -> Text? {
   issued = old_output.map(text => map_of(text))
   if issued is some(map) and not conflict.find(design, map).is_empty() { return none }
-  var planned = planner.lay_out(design, 1, issued else IssuedMap {}) catch _ { return none }
+  var planned = planner.lay_out(design, 1, issued) catch _ { return none }
   if grants_unused { planned.grant_unused(design) }
   of_layout(design, planned, issued)
 }
