@@ -1,6 +1,7 @@
 #!/bin/sh
 # Lays out crowded cards that are far larger than a member card needs to be.
 set -eu
+. "$(dirname "$0")/helpers.sh"
 
 # Prints a design for a card with $1 sectors of 4 blocks. It's made by cutting 120 bits of each block
 # into 4 fields, so it's known to have a layout. Each station writes its own sectors.
@@ -28,12 +29,12 @@ design() {
 for sectors in 40 256; do
   design "$sectors" > large.card
   "$PROGRAM" large.card > map
-  test "$(grep -cE ' bits? [0-9]' map)" = "$((16 * sectors))"
+  test "$(count_fields map)" = "$((16 * sectors))"
 
   # In the layout that the fields were cut from, a w transaction opens a sector, reads 3 blocks and
   # writes 2, in 31 ms. An r transaction opens a sector and reads 2 blocks, in 12 ms.
   known=$(awk '/^transaction/ { ms += $6 * ($2 ~ /^w/ ? 31 : 12) } END { print ms }' large.card)
-  test "$(sed -n '$s/.*: \(.*\) ms\./\1/p' map | tr -d ,)" -le "$known"
+  test "$(total_ms map)" -le "$known"
 done
 
 # The search runs on several threads, and still gives the same map each time.
@@ -42,14 +43,12 @@ done
 # With half of the sectors there's no layout. The fields that aren't named fill the card at least
 # as well as half of the known layout would.
 sed 's/^card 256 /card 128 /' large.card > half.card
-code=0
-"$PROGRAM" half.card > map 2> unplaced || code=$?
-test "$code" = 1
-test ! -s map
+expect_exit 1 "$PROGRAM" half.card
+test ! -s out
 placed_bits=$(awk '
   NR == FNR { sub(/:.*/, ""); for (i = 1; i <= NF; i++) named[$i] = 1; next }
   $1 == "field" && !($2 in named) { bits += $3 }
-  END { print bits }' unplaced half.card)
+  END { print bits }' err half.card)
 blocks=$((128 * 4))
 test "$placed_bits" -ge "$((120 * blocks))"
 test "$placed_bits" -le "$((128 * blocks))"

@@ -1,14 +1,13 @@
 #!/bin/sh
 # Holds the fields that are left off a large card against a choice that's known to work.
 set -eu
+. "$(dirname "$0")/helpers.sh"
 
 # Prints a design for $1 sectors of 3 blocks, with $2 stations that each write their own sectors.
 # It cuts 120 bits of each block into fields that are used 20 times or more. For every two of those
 # it adds a spare field that's used $3 times, so leaving out all the spare ones gives a layout.
 design() {
-  awk -v sectors="$1" -v stations="$2" -v spare_taps="$3" -v state=1 '
-    # This gives the same numbers in every awk, which rand() does not.
-    function below(n) { state = state * 48271 % 2147483647; return state % n }
+  awk -v sectors="$1" -v stations="$2" -v spare_taps="$3" -v state=1 "$awk_random"'
     function add_field(name, bits, station, taps) {
       fields[++n] = "field " name " " bits " bits write s" station
       if (taps) fields[n] = fields[n] "\ntransaction t" n " at s" station " taps " taps " write " name
@@ -24,19 +23,17 @@ design() {
           if (n % 3 == 2) add_field("spare" n + 1, 8 + below(41), below(stations), spare_taps)
         }
       }
-      for (; n > 0; n--) { pick = 1 + below(n); print fields[pick]; fields[pick] = fields[n] }
+      print_shuffled(fields, n)
     }'
 }
 
 # Takes the arguments of `design`.
 expect_only_spares() {
   design "$@" > crowded.card
-  code=0
-  "$PROGRAM" crowded.card > map 2> unplaced || code=$?
-  test "$code" = 1
-  test ! -s map
-  test "$(tail -n 1 unplaced)" = 'No layout exists for this design.'
-  if grep '^  f' unplaced; then echo "design $*: these fields needn't be left out"; exit 1; fi
+  expect_exit 1 "$PROGRAM" crowded.card
+  test ! -s out
+  test "$(tail -n 1 err)" = 'No layout exists for this design.'
+  if grep '^  f' err; then echo "design $*: these fields needn't be left out"; exit 1; fi
 }
 
 for spare_taps in 0 1; do

@@ -1,15 +1,14 @@
 #!/bin/sh
 # A card with room to spare has to get a layout, even if most of its fields are kept for later.
 set -eu
+. "$(dirname "$0")/helpers.sh"
 
 # Prints a design for $1 sectors of $2 blocks, from the seed $5. It cuts $3 of each block's 128 bits
 # into fields of up to $4 bits, so it's known to have a layout. Each sector has a station that
 # writes one of its fields, and may have another that reads one. No transaction uses the rest.
 # Other stations may read a field at random, and the fields are declared in a random order.
 design() {
-  awk -v sectors="$1" -v blocks="$2" -v filled="$3" -v widest="$4" -v state="$5" '
-    # This gives the same numbers in every awk, which rand() does not.
-    function below(n) { state = state * 48271 % 2147483647; return state % n }
+  awk -v sectors="$1" -v blocks="$2" -v filled="$3" -v widest="$4" -v state="$5" "$awk_random"'
     function add_transaction(station, action,  field) {
       field = " f" (n - below(n - first))
       transactions = transactions "transaction t" (++count) " at s" station " taps 1 " action field "\n"
@@ -35,7 +34,7 @@ design() {
         add_transaction(s, "write")
         if (visitor != s) add_transaction(visitor, "read")
       }
-      for (; n > 0; n--) { pick = 1 + below(n); print fields[pick]; fields[pick] = fields[n] }
+      print_shuffled(fields, n)
       print transactions
     }'
 }
@@ -47,7 +46,7 @@ expect_layout() {
   design "$@" > roomy.card
   "$PROGRAM" --effort "$effort" roomy.card > map 2> err ||
     { cat err; echo "design $*: no layout"; exit 1; }
-  test "$(grep -cE ' bits? [0-9]' map)" = "$(grep -c '^field' roomy.card)"
+  test "$(count_fields map)" = "$(grep -c '^field' roomy.card)"
 }
 
 expect_layout 10 16 15 64 8 1
