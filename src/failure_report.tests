@@ -1,7 +1,7 @@
 // What the command says when it finds no layout.
 import server/scenarios { CommandResult, run_command }
 import ./command { cocoa, failure_with, may_still_exist, no_layout_exists, with_tool }
-import ./design { Card, Design, FieldId }
+import ./design { Card, FieldId }
 import ./model
 import ./planner
 import ./report { sample }
@@ -175,7 +175,7 @@ test "a card may have more bits than an Int can count, and too few sectors" with
 // Returns the fields and the reason on each printed line, if the design gets no layout.
 fn print_failure(design: Design, effort: Effort) -> List<(List<FieldId>, Text)>? {
   _ = planner.lay_out(design, effort, none) catch answer {
-    lines = report.of_failure(design, answer).lines().map(line => copy line)
+    lines = of_failure(design, answer).lines().map(line => copy line)
     entries = lines[1..lines.size - 1].map(line => {
       (names, some(why)) = line.cut_text(": ") else panic("expected a reason")
       (names.words().map(name => field_named(design, name)), copy why)
@@ -197,7 +197,7 @@ fn field_named(design: Design, name: Str) -> FieldId {
 test "a failure's last line is final just if the design is hopeless" (seed: u64) {
   (meant, given) = sample(seed)
   _ = planner.lay_out(given, 1, none) catch answer {
-    expect report.of_failure(given, answer).lines().last()
+    expect of_failure(given, answer).lines().last()
       == if model.is_hopeless(meant) {
         "No layout exists for this design."
       } else {

@@ -4,6 +4,8 @@
 import cli
 import io
 import ./conflict
+import ./conflict_report
+import ./failure_report
 import ./input
 import ./issued { suits_card_line }
 import ./layout { Layout }
@@ -40,7 +42,7 @@ fn refuse(problem: input.BadInput) -> u8 { io.report(bad_input, "cardmap: {probl
 fn main() -> u8 {
   // If no layout is found, the command says so, exits with 1 and prints no map.
   claim after planner.lay_out(_, _, _) failed _ {
-    report.of_failure called and io.print_error called
+    failure_report.of_failure called and io.print_error called
   }
 
   claim if planner.lay_out failed _ { result == 1 }
@@ -67,7 +69,7 @@ fn main() -> u8 {
     last cli.read<Options> returned asked and asked.grant_unused == (Layout.grant_unused called)
   }
 
-  claim if report.of_conflicts called { result == 1 and io.with_stdout never called }
+  claim if conflict_report.of_conflicts called { result == 1 and io.with_stdout never called }
   claim never uses Stdout except [io.with_stdout, cli.read, cli.report]
 
   options = cli.read<Options>("cardmap") catch e { return cli.report(e) }
@@ -81,13 +83,13 @@ fn main() -> u8 {
   if issued is some(map) {
     conflicts = conflict.find(design, map)
     if not conflicts.is_empty() {
-      io.print_error("cardmap: {report.of_conflicts(design, map, conflicts)}")
+      io.print_error("cardmap: {conflict_report.of_conflicts(design, map, conflicts)}")
       return no_layout
     }
   }
 
   var layout = planner.lay_out(design, options.effort, issued) catch failure {
-    io.print_error("cardmap: {report.of_failure(design, failure)}")
+    io.print_error("cardmap: {failure_report.of_failure(design, failure)}")
     return no_layout
   }
 

@@ -1,13 +1,11 @@
-// The text that the command prints: the card map, the stations' lists and any warnings, or what
-// wasn't placed.
+// The text that the command prints: the card map, the stations' lists and any warnings.
 import unicode
 import ./bundles { Action, Right }
-import ./conflict { Conflict, Exposure, Overflow, cannot_be_kept }
 import ./design { Design, FieldId, StationId, Transaction, amount }
-import ./failure { NoLayout, Unplaced, has_no_layout, is_truthful }
 import ./issued { Grant, IssuedMap, is_on_issued_cards, keeps }
 import ./layout { Address, Layout, is_sound }
 import ./tap { Tap }
+import ./wording { bit_range, block_name, field_names }
 
 pub fn of_layout(design: Design, layout: Layout, issued: IssuedMap?) -> Text {
   // No map is printed for a layout that breaks a rule.
@@ -155,16 +153,6 @@ fn Report.add_table(edit self, rows: [List<Text>]) {
   for line in unicode.format_table(rows, []).lines() { @text.add("    {line}\n") }
 }
 
-fn block_name(address: Address) -> Text { "block {address.sector}.{address.block}" }
-
-fn bit_range(first: Int, count: Int) -> Text {
-  if count == 1 { "bit {first}" } else { "bits {first}-{first + count - 1}" }
-}
-
-fn field_names(design: Design, ids: [FieldId]) -> Text {
-  ids.map(id => design.fields[id].name).join(" ")
-}
-
 fn station_names(design: Design, ids: Set<StationId>) -> Text {
   if ids.is_empty() { return "(nobody)" }
   ids.keys().sorted().map(id => design.stations[id]).join(" ")
@@ -212,100 +200,4 @@ fn loss_warnings(design: Design, layout: Layout, issued: IssuedMap) -> List<Text
   }
 
   lines
-}
-
-pub fn of_failure(design: Design, failure: NoLayout) -> Text {
-  // No list is printed that's empty or breaks a rule.
-  proved require not failure.unplaced.is_empty() and is_truthful(design, failure)
-
-  count = failure.unplaced.sum(unplaced => unplaced.fields.size)
-  var text = "no layout was found. Couldn't place {count.with_noun("field")}:"
-  for unplaced in failure.unplaced {
-    text.add("\n  {field_names(design, unplaced.fields)}: {reason(design, unplaced)}")
-  }
-
-  "{text}\n{verdict(design, failure)}"
-}
-
-fn verdict(design: Design, failure: NoLayout) -> Str {
-  proved require is_truthful(design, failure)
-
-  // Nobody is told that no layout exists for a design that has one.
-  claim result == "A layout may still exist. A higher --effort searches longer."
-    or has_no_layout(design)
-
-  if failure.is_final(design) { return "No layout exists for this design." }
-  "A layout may still exist. A higher --effort searches longer."
-}
-
-fn reason(design: Design, unplaced: Unplaced) -> Text {
-  bits = Int(unplaced.bits).with_noun("bit")
-  size = if unplaced.fields.size > 1 { "{bits} that must change together" } else { bits }
-  match unplaced.obstacle {
-    :wider_than_block => "{size} can't fit in a block of {design.card.block_bits().with_commas()}"
-    :clash(clash) => {
-      "must change together, but {denial(design, clash.right, [clash.needed_for], [clash.denied_for])}"
-    }
-    :no_sector_to_share => "no sector is free, and sharing one would give a station denied access"
-    :no_room => "no block with the right access has room left for {size}"
-  }
-}
-
-fn denial(design: Design, right: Right, needed_for: [FieldId], denied_for: [FieldId]) -> Text {
-  action = right.action.name
-  "{design.stations[right.station]} has to {action} {field_names(design, needed_for)}"
-    + " and may not {action} {field_names(design, denied_for)}"
-}
-
-pub fn of_conflicts(design: Design, issued: IssuedMap, conflicts: [Conflict]) -> Text {
-  // Nobody is told that no layout keeps the map when one does.
-  proved require not conflicts.is_empty() and cannot_be_kept(design, issued)
-
-  var text =
-    "the design doesn't suit the issued cards. Found {conflicts.size.with_noun("problem")}:"
-  for conflict in conflicts { text.add("\n  {conflict_line(design, issued, conflict)}") }
-  "{text}\nNo layout keeps this map."
-}
-
-fn conflict_line(design: Design, issued: IssuedMap, conflict: Conflict) -> Text {
-  match conflict {
-    :missing(name) => {
-      "{name}: is on the issued cards but not in the design."
-        + " A retired field stays declared, with its permissions and no transaction"
-    }
-    :resized(id) => {
-      field = design.fields[id]
-      issued_bits = Int(issued.slots[field.name].bits).with_noun("bit")
-      "{field.name}: has {issued_bits} on the issued cards, but {Int(field.bits).with_commas()} in the design"
-    }
-    :off_card(name) => {
-      slot = issued.slots[name]
-      bits = bit_range(slot.place.first_bit, slot.bits)
-      "{name}: lies outside the design's card, at {bits} of {block_name(slot.place.address)}"
-    }
-    :split(ids) => {
-      places = ids.filter_map(id => {
-        name = design.fields[id].name
-        issued.slots.get(name).map(slot => "{name} in {block_name(slot.place.address)}")
-      })
-
-      "{field_names(design, ids)}: must change together, but the issued cards have {places.join(", ")}"
-    }
-    :overflow(overflow) => overflow_line(design, issued, overflow)
-    :exposure(exposure) => exposure_line(design, exposure)
-  }
-}
-
-fn overflow_line(design: Design, issued: IssuedMap, overflow: Overflow) -> Text {
-  bits = overflow.new_fields.sum(id => design.fields[id].bits)
-  "{field_names(design, overflow.new_fields.sorted())}:"
-    + " must change together with {field_names(design, overflow.tied_to.sorted())},"
-    + " but {block_name(overflow.address)} has no room for {bits.with_noun("more bit")}"
-    + " after bit {issued.end_of(overflow.address) - 1}"
-}
-
-fn exposure_line(design: Design, exposure: Exposure) -> Text {
-  ids = (exposure.needed_for + exposure.denied_for).sorted()
-  why = denial(design, exposure.right, exposure.needed_for, exposure.denied_for)
-  "{field_names(design, ids)}: have to share sector {exposure.sector}, but {why}"
 }
