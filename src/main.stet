@@ -12,6 +12,7 @@ import ./layout { Layout }
 import ./planner
 import ./report
 import ./search
+import ./warnings
 
 // Lays out a member card's fields in blocks and sectors.
 data Options {
@@ -100,7 +101,7 @@ fn main() -> u8 {
     return io.report(output_lost, "cardmap: the output is incomplete: {e}")
   }
 
-  for warning in report.warnings(design, layout, issued) {
+  for warning in warnings.of_layout(design, layout, issued) {
     io.print_error("cardmap: warning: {warning}")
   }
 

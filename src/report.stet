@@ -1,4 +1,5 @@
-// The text that the command prints: the card map, the stations' lists and any warnings.
+// The text that's printed for a layout: the card map, any changes to issued cards, and the
+// stations' lists.
 import unicode
 import ./bundles { Action, Right }
 import ./design { Design, FieldId, StationId, Transaction, amount }
@@ -96,7 +97,8 @@ fn Report.add_ungranted(edit self, right: Right) {
   )
 }
 
-fn ungranted(design: Design, layout: Layout, right: Right) -> List<FieldId> {
+// Returns the fields for which the design allows a right that the layout doesn't grant.
+pub fn ungranted(design: Design, layout: Layout, right: Right) -> List<FieldId> {
   var ids = List<FieldId>()
   for id, field in design.fields {
     if right.is_in(field.allowed) and not right.is_in(layout.grant(id)) { ids.push(id) }
@@ -112,9 +114,9 @@ fn Report.add_transaction(edit self, transaction: Transaction) {
   for address in tap.reads {
     ids = @fields_in(address)
     var notes = ids.filter(id => transaction.reads.has(id)).map(id => @design.fields[id].name)
-    kept = ids.filter(id => not transaction.writes.has(id))
-    if tap.writes.has(address) and not kept.is_empty() {
-      notes.push("(to keep {field_names(@design, kept)})")
+    to_write_back = ids.filter(id => not transaction.writes.has(id))
+    if tap.writes.has(address) and not to_write_back.is_empty() {
+      notes.push("(to keep {field_names(@design, to_write_back)})")
     }
 
     rows.push(["read", block_name(address), notes.join(" ")])
@@ -156,48 +158,4 @@ fn Report.add_table(edit self, rows: [List<Text>]) {
 fn station_names(design: Design, ids: Set<StationId>) -> Text {
   if ids.is_empty() { return "(nobody)" }
   ids.keys().sorted().map(id => design.stations[id]).join(" ")
-}
-
-pub fn warnings(design: Design, layout: Layout, issued: IssuedMap?) -> List<Text> {
-  proved require is_sound(design, layout)
-
-  losses = if issued is some(map) { loss_warnings(design, layout, map) } else { [] }
-  denial_warnings(design, layout) + losses
-}
-
-// Names the permissions that no grant could give, now or in a later season.
-fn denial_warnings(design: Design, layout: Layout) -> List<Text> {
-  proved require is_sound(design, layout)
-
-  var widest = copy layout, lines = List<Text>()
-  widest.grant_unused(design)
-  for station, name in design.stations {
-    for action in Action.all {
-      ids = ungranted(design, widest, Right { station, action })
-      if ids.is_empty() { continue }
-      lines.push(
-        "another field in the sector denies {name}: {action.name} {field_names(design, ids)}"
-      )
-    }
-  }
-
-  lines
-}
-
-// Names the stations that each `grant` line drops. They needn't be in the design.
-fn loss_warnings(design: Design, layout: Layout, issued: IssuedMap) -> List<Text> {
-  var lines = List<Text>()
-  for sector in layout.grants.keys().sorted() {
-    before = issued.grants.get(sector) else continue
-    after = Grant.of(design, layout.grants[sector])
-    for (action, lost) in [
-      ("read", before.readers.difference(after.readers)),
-      ("write", before.writers.difference(after.writers)),
-    ] {
-      if lost.is_empty() { continue }
-      lines.push("sector {sector} loses {action}: {lost.keys().sorted().join(" ")}")
-    }
-  }
-
-  lines
 }

@@ -2,8 +2,7 @@
 import server/scenarios { CommandResult, run_command }
 import ./command { denial_warning, run_keeping, with_tool }
 import ./conflict
-import ./design { Design, FieldId, StationId, Transaction }
-import ./issued { IssuedMap }
+import ./design { FieldId, StationId, Transaction }
 import ./parse { map_of }
 import ./printed { Printed, number }
 import ./samples
