@@ -86,13 +86,15 @@ pub data Bundle {
   fields: List<FieldId> = [],
   // With kept fields, this includes the gaps before them, which no other field may use.
   bits: Size = 0,
-  // The block that it has on the issued cards, if it has a kept field. It's never moved.
+  // The block that it has on the issued cards, if it has a kept field.
   kept_at: Address? = none,
   terms: Terms = Terms {},
   uses: List<Use> = [],
   // The sum, over its fields, of the taps that read or write each one.
   usage: Int = 0,
 }
+
+pub fn Bundle.is_movable(self) -> Bool { @kept_at is none }
 
 pub fn Bundle.usage_per_bit(self) -> F64 { F64(@usage) / F64(@bits) }
 

@@ -46,7 +46,7 @@ pub type Packing {
 pub fn Packing.new(card: Card, bundles: [Bundle], transaction_count: Size) -> Packing {
   var packed = Packing { card, bundles, transaction_count, homes: List.filled(bundles.size, none) }
   packed.reach(Address { sector: 0, block: 0 })
-  kept = packed.left_out().filter(id => bundles[id].kept_at is not none)
+  kept = packed.left_out().filter(id => not bundles[id].is_movable())
   for sector, ids in kept.group_by(id => bundles[id].kept_at?.sector).values() {
     for block, id in ids { packed.put(id, Address { sector, block }) }
   }
@@ -184,6 +184,11 @@ pub fn Packing.cost(self) -> (Int, Int, Int) { (@total_ms, @sectors_used, @block
 // Returns a score that's higher when the free bits are gathered in a few blocks.
 pub fn Packing.tightness(self) -> F64 {
   @sectors.sum(sector => sector.blocks.sum(block => F64(block.used_bits).powi(2)))
+}
+
+// Returns the bundles that the search may move.
+pub fn Packing.movable(self) -> List<BundleId> {
+  List.filled_by(@bundles.size, id => BundleId(id)).filter(id => @bundles[id].is_movable())
 }
 
 pub fn Packing.left_out_bits(self) -> Int { @left_out().sum(id => @bundles[id].bits) }

@@ -64,13 +64,13 @@ fn search_from(take start: Packing, priority: Priority, effort: Effort) -> Packi
 // Returns how often a step starts afresh, to get out of the gaps in kept blocks, which can never be
 // emptied. That's wasted on a crowded card, so the searches range from never to often.
 fn fresh_start_chance(packed: Packing, attempt: Int) -> F64 {
-  if packed.bundles.all(bundle => bundle.kept_at is none) { 0.0 } else { 0.2 * F64(attempt) }
+  if packed.bundles.all(bundle => bundle.is_movable()) { 0.0 } else { 0.2 * F64(attempt) }
 }
 
 // Returns how many times a search may move a bundle. More bundles need more moves, but a larger
 // design makes each move slower, so the second limit holds the time about level.
 fn move_budget(start: Packing, aim: Aim, effort: Effort) -> Int {
-  movable_count = start.bundles.count(bundle => bundle.kept_at is none)
+  movable_count = start.movable().size
   if movable_count == 0 { return 0 }
   effort * min(1000 * movable_count, 300_000_000 / move_cost(start, aim))
 }
@@ -79,12 +79,7 @@ fn move_budget(start: Packing, aim: Aim, effort: Effort) -> Int {
 fn move_cost(packed: Packing, aim: Aim) -> Int {
   // Some steps lift a transaction's bundles, so one that most transactions use is moved far more
   // often than the average would suggest.
-  counts = packed.bundles.filter_map(bundle => if bundle.kept_at is none {
-    1 + bundle.uses.size
-  } else {
-    none
-  })
-
+  counts = packed.movable().map(id => 1 + packed.bundles[id].uses.size)
   uses = max(counts.sum() / counts.size, counts.sum(count => count * count) / counts.sum() / 8)
   choosing_a_spot = packed.blocks_used * if aim is :short_taps { uses } else { 1 }
   recounting = 64 + 8 * uses

@@ -21,7 +21,6 @@ pub type Shuffle {
   candidates: List<BundleId> = [],
   // The bundles that may be lifted, since they aren't kept.
   movable: List<BundleId>,
-  is_movable: List<Bool>,
   // The bundles that each transaction uses.
   used_by: List<List<BundleId>>,
 }
@@ -33,9 +32,8 @@ pub fn Shuffle.new(take packed: Packing, take rng: random.Rng) -> Shuffle {
     for use in bundle.uses { used_by[use.transaction].push(id) }
   }
 
-  is_movable = packed.bundles.map(bundle => bundle.kept_at is none)
-  movable = List.filled_by(is_movable.size, id => BundleId(id)).filter(id => is_movable[id])
-  Shuffle { packed, rng, is_lifted, movable, is_movable, used_by }
+  movable = packed.movable()
+  Shuffle { packed, rng, is_lifted, movable, used_by }
 }
 
 // Starts a step with a few bundles and their neighbors, and some of those that are waiting for a
@@ -75,7 +73,8 @@ fn Shuffle.add_neighbors(edit self, id: BundleId) {
 }
 
 fn Shuffle.choose_from_candidates(edit self) {
-  if @movable.size < @is_movable.size { @candidates.retain(id => @is_movable[id]) }
+  bundles = @packed.bundles
+  if @movable.size < bundles.size { @candidates.retain(id => bundles[id].is_movable()) }
   count = if @rng.chance(0.2) { @candidates.size } else { min(@candidates.size, handful) }
   for _ in 0..count {
     id = @candidates.swap_remove(@rng.below(@candidates.size))
