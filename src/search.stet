@@ -5,6 +5,7 @@ import parallel
 import random
 import ./bundles { Bundle, BundleId }
 import ./design { Design }
+import ./fresh_start { FreshStart }
 import ./layout { Address }
 import ./packing { Packing }
 import ./shuffle { Aim, Shuffle }
@@ -55,16 +56,10 @@ fn search_from(take start: Packing, priority: Priority, effort: Effort) -> Packi
     fitted = fit(start, priority, random.stream(1, attempt), move_budget(start, :tight_fit, effort))
     if not fitted.left_out().is_empty() { return fitted }
     budget = move_budget(fitted, :short_taps, effort)
-    shorten(fitted, random.stream(2, attempt), budget, fresh_start_chance(fitted, attempt))
+    shorten(fitted, random.stream(2, attempt), budget, FreshStart(fitted, attempt))
   })
 
   priority.best_of(results)
-}
-
-// Returns how often a step starts afresh, to get out of the gaps in kept blocks, which can never be
-// emptied. That's wasted on a crowded card, so the searches range from never to often.
-fn fresh_start_chance(packed: Packing, attempt: Int) -> F64 {
-  if packed.bundles.all(bundle => bundle.is_movable()) { 0.0 } else { 0.2 * F64(attempt) }
 }
 
 // Returns how many times a search may move a bundle. More bundles need more moves, but a larger
@@ -195,7 +190,7 @@ fn fit(take start: Packing, priority: Priority, rng: random.Rng, budget: Int) ->
 }
 
 // Makes the taps shorter while keeping every bundle on the card, by simulated annealing.
-fn shorten(take start: Packing, rng: random.Rng, budget: Int, fresh_chance: F64) -> Packing {
+fn shorten(take start: Packing, rng: random.Rng, budget: Int, fresh_start: FreshStart) -> Packing {
   // At first a step may add time to the most common tap, and at the end not even to the rarest.
   taps = start.bundles.flat_map(bundle => bundle.uses.map(use => use.taps)).filter(n => n > 0)
   hottest = 3.0 * F64(taps.max() else 1)
@@ -212,11 +207,8 @@ fn shorten(take start: Packing, rng: random.Rng, budget: Int, fresh_chance: F64)
     // On a crowded card, the quickest spots often leave the last bundle without one.
     aim: Aim = if step.rng.chance(0.1) { :tight_fit } else { :short_taps }
     allowed_ms = -temperature * (1.0 - step.rng.float()).ln()
-
-    // A search that never starts afresh draws no number for it, or its maps would change.
-    starts_afresh = fresh_chance > 0.0 and step.rng.chance(fresh_chance)
-    if not step.put_all_down(aim, starts_afresh)
-        or F64(step.packed.total_ms - old_ms) > allowed_ms {
+    fresh_start.maybe_put_first(edit step)
+    if not step.put_all_down(aim) or F64(step.packed.total_ms - old_ms) > allowed_ms {
       step.undo()
     } else if step.packed.cost() < least {
       (best, least) = (step.packed.homes, step.packed.cost())

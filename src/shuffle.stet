@@ -103,27 +103,14 @@ pub fn Shuffle.put_down(edit self, id: BundleId, aim: Aim) -> Bool {
   true
 }
 
-// Puts a lifted bundle in the roomiest spot, or else in any spot, whatever that costs. The best
-// spot for one bundle is often a gap that the rest of its transaction can't follow it into.
-fn Shuffle.put_afresh(edit self, id: BundleId) -> Bool {
-  wants_room = @rng.chance(0.5)
-  var best: Address? = none, highest = 0.0
-  @packed.each_spot(id, (address, spare_bits) => {
-    // A tie goes to the later spot, which is more often in an empty sector.
-    score = if wants_room { F64(spare_bits) } else { @rng.float() }
-    if score >= highest { (best, highest) = (address, score) }
-  })
+pub fn Shuffle.put_at(edit self, id: BundleId, address: Address) { @packed.put(id, address) }
 
-  @packed.put(id, best else return false)
-  true
-}
-
-// Puts down every lifted bundle, and returns false as soon as one has no spot.
-pub fn Shuffle.put_all_down(edit self, aim: Aim, starts_afresh: Bool) -> Bool {
+// Puts down every lifted bundle that's still off the card, and returns false as soon as one has no
+// spot.
+pub fn Shuffle.put_all_down(edit self, aim: Aim) -> Bool {
   for index in 0..@lifted.size {
     id = @lifted[index]
-    has_spot = if starts_afresh and index == 0 { @put_afresh(id) } else { @put_down(id, aim) }
-    if not has_spot { return false }
+    if @packed.homes[id] is none and not @put_down(id, aim) { return false }
   }
 
   true
