@@ -18,6 +18,9 @@ pub const default_effort = 10
 // Separate searches, which run side by side. It's fixed so that the cores don't affect the answer.
 const attempts = 4
 
+// The share of its weight that a bundle gains in urgency for each step that it waits for a spot.
+const urgency_growth = 0.02
+
 // What a search tries to keep on the card. Going by bits is the better way to find a layout, since
 // large bundles are the hard ones to place. Going by usage leaves out what matters least.
 type Priority = bits | usage
@@ -39,14 +42,16 @@ fn Priority.best_of(self, take packings: List<Packing>) -> Packing {
     else panic("there's a packing")
 }
 
-// Any bundle that's left out has no spot in the packing that's returned.
+// Searches for a layout from one quick packing, and then from another. Each search first fits every
+// bundle on the card, and then shortens the taps. Any bundle that's left out has no spot in the
+// packing that's returned.
 pub fn pack(design: Design, bundles: [Bundle], effort: Effort) -> Packing {
   packed = search_from(first_packing(design, bundles), :bits, effort)
   if packed.left_out().is_empty() { return packed }
   retried = search_from(neediest_first(design, bundles), :bits, effort)
   if retried.left_out().is_empty() { return retried }
 
-  // Usage has no say until both have failed, or it would change the maps of designs that fit.
+  // No layout was found, so all that's left is to choose the bundles to do without.
   start = Priority.usage.best_of([packed, retried, most_used_first(design, bundles)])
   search_from(start, :usage, effort)
 }
@@ -102,20 +107,19 @@ fn first_packing(design: Design, bundles: [Bundle]) -> Packing {
 // Bundles that need few rights can share with almost anything. If they go first they fill sectors
 // that nothing else can join, and small steps seldom empty a large sector again. Here they go last.
 fn neediest_first(design: Design, bundles: [Bundle]) -> Packing {
-  var packed = Packing(design.card, bundles, design.transactions.size)
-  ids = packed.left_out().sorted_by(id => -bundles[id].terms.needed_count())
-  for _, alike in ids.group_by(id => bundles[id].terms.needed_count()) {
-    add_largest_first(edit packed, alike, first_sector: 0)
-  }
-
-  packed
+  pack_by_rank(design, bundles, bundle => F64(bundle.terms.needed_count()))
 }
 
 // Gives the card's room to the bundles that have the most usage for each of their bits.
 fn most_used_first(design: Design, bundles: [Bundle]) -> Packing {
+  pack_by_rank(design, bundles, bundle => bundle.usage_per_bit())
+}
+
+// Packs the bundles from the highest rank to the lowest, and within a rank the largest first.
+fn pack_by_rank(design: Design, bundles: [Bundle], rank: fn(Bundle) -> F64) -> Packing {
   var packed = Packing(design.card, bundles, design.transactions.size)
-  ids = packed.left_out().sorted_by(id => -bundles[id].usage_per_bit())
-  for alike in ids.chunks_by(id => bundles[id].usage_per_bit()) {
+  ids = packed.left_out().sorted_by(id => -rank(bundles[id]))
+  for alike in ids.chunks_by(id => rank(bundles[id])) {
     add_largest_first(edit packed, alike, first_sector: 0)
   }
 
@@ -182,7 +186,7 @@ fn fit(take start: Packing, priority: Priority, rng: random.Rng, budget: Int) ->
       step.undo()
     }
 
-    for id in waiting { urgency[id] += 0.02 * weights[id] }
+    for id in waiting { urgency[id] += urgency_growth * weights[id] }
   }
 
   fill_gaps(edit best)
