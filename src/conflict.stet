@@ -1,8 +1,9 @@
 // Finds what keeps today's design from being laid out around an issued map. That takes no search,
 // since a kept field decides the block of every field that's tied to it.
 import ./bundles { Clash, Right, Terms, bundle_fields, field_terms }
+import ./checks/needs { check_clash }
+import ./checks/width { block_holds_its_fields, total_bits }
 import ./design { Design, FieldId }
-import ./failure { block_holds_its_fields, check_clash, total_bits }
 import ./issued { IssuedMap, keeps }
 import ./layout { Address, Layout, is_sound }
 

@@ -1,10 +1,12 @@
 // The answer when no layout is found, the rules that it has to follow, and the check that it does.
-part proofs/width
-
 import ./bundles { Clash }
-import ./design { Access, Design, FieldId, StationId, Transaction }
+import ./checks/needs { check_clash, is_needed, is_real, must_read, must_write, needed_access }
+import ./checks/width {
+  block_holds_its_fields, card_holds_every_field, sector_bits, total_bits, width,
+}
+import ./design { Access, Design, FieldId, StationId }
 import ./issued { KeptFields }
-import ./layout { Layout, has_no_overlap, is_sound, keeps_groups_whole }
+import ./layout { Layout, is_sound, keeps_groups_whole }
 
 pub type Obstacle =
   // No layout can get around these two.
@@ -137,15 +139,6 @@ spec fn is_in_the_way(
   }
 }
 
-spec fn is_real(design: Design, clash: Clash) -> Bool {
-  station = clash.right.station
-  allowed = design.fields.get(clash.denied_for)?.allowed else return false
-  match clash.right.action {
-    :read => must_read(design, station, [clash.needed_for]) and not allowed.readers.has(station)
-    :write => must_write(design, station, [clash.needed_for]) and not allowed.writers.has(station)
-  }
-}
-
 spec fn may_join(design: Design, ids: [FieldId], sector: UsedSector) -> Bool {
   opaque
   exposes_nothing(design, ids, contents(sector)) and exposes_nothing(design, contents(sector), ids)
@@ -158,10 +151,6 @@ spec fn is_too_full(design: Design, kept: KeptFields, sector: UsedSector, bits: 
 }
 
 spec fn contents(sector: UsedSector) -> [FieldId] { sector.blocks.flat_map(ids => ids) }
-
-spec fn width(design: Design, ids: [FieldId]) -> Int {
-  ids.sum(id => if id < design.fields.size { design.fields[id].bits } else { 0 })
-}
 
 // A block's new fields follow its last kept bit, so any gaps before that are taken too.
 spec fn bits_taken(design: Design, kept: KeptFields, ids: [FieldId]) -> Int {
@@ -185,19 +174,6 @@ spec fn exposes_nothing(design: Design, used: [FieldId], neighbors: [FieldId]) -
   }
 }
 
-spec fn must_read(design: Design, station: StationId, ids: [FieldId]) -> Bool {
-  any transaction in design.transactions {
-    transaction.station == station
-      and (transaction.reads.any(id => ids.has(id)) or transaction.writes.any(id => ids.has(id)))
-  }
-}
-
-spec fn must_write(design: Design, station: StationId, ids: [FieldId]) -> Bool {
-  any transaction in design.transactions {
-    transaction.station == station and transaction.writes.any(id => ids.has(id))
-  }
-}
-
 pub spec fn has_no_layout(design: Design) -> Bool {
   every layout: Layout { not is_sound(design, layout) }
 }
@@ -217,6 +193,22 @@ pub proof fn no_false_alarm(design: Design, failure: NoLayout, entry: Unplaced, 
   }
 
   block_holds_its_fields(design, layout, entry.fields, 0, 8 * design.card.block_bytes)
+}
+
+proof fn part_is_distinct(design: Design, lists: [[FieldId]], ids: [FieldId]) {
+  require lists_each_field_once(design, lists), lists.has(ids)
+  claim every id in ids { id < design.fields.size and ids.count_of(id) == 1 }
+
+  prove every id in ids { id < design.fields.size and ids.count_of(id) == 1 } by {
+    part_counts_no_more(lists, ids, id)
+  }
+}
+
+proof fn part_counts_no_more(lists: [[FieldId]], ids: [FieldId], id: FieldId) {
+  require lists.has(ids)
+  claim ids.count_of(id) <= lists.flat_map(list => list).count_of(id)
+
+  if lists[lists.size - 1] != ids { part_counts_no_more(lists[..lists.size - 1], ids, id) }
 }
 
 // Returns true if the design is known to have no layout, so that a longer search would be no use.
@@ -308,7 +300,7 @@ fn check_fit(design: Design, kept: KeptFields, sectors: [UsedSector]) -> Bool {
   for sector in sectors {
     if sector.blocks.size > design.card.blocks_per_sector { return false }
     for block in sector.blocks {
-      if block_use(design, kept, block) > design.card.block_bits() { return false }
+      if occupied_bits(design, kept, block) > design.card.block_bits() { return false }
     }
 
     ids = sector.fields()
@@ -387,18 +379,6 @@ fn check_obstacle(
   }
 }
 
-pub fn check_clash(design: Design, clash: Clash) -> Bool {
-  claim if result { is_real(design, clash) }
-
-  station = clash.right.station
-  needed = needed_access(design, [clash.needed_for])
-  allowed = design.fields[clash.denied_for].allowed
-  match clash.right.action {
-    :read => needed.readers.has(station) and not allowed.readers.has(station)
-    :write => needed.writers.has(station) and not allowed.writers.has(station)
-  }
-}
-
 fn UsedSector.fields(self) -> List<FieldId> { @blocks.flat_map(ids => ids) }
 
 // `granted` is the access that the sector's own fields need, and `needed` is what the new ones do.
@@ -419,16 +399,10 @@ fn UsedSector.has_room(self, design: Design, kept: KeptFields, bits: Size) -> Bo
   claim result or is_too_full(design, kept, self, bits)
 
   @blocks.size != design.card.blocks_per_sector
-    or @blocks.any(block => block_use(design, kept, block) + bits <= design.card.block_bits())
+    or @blocks.any(block => occupied_bits(design, kept, block) + bits <= design.card.block_bits())
 }
 
-pub fn total_bits(design: Design, ids: [FieldId]) -> Int {
-  claim result == width(design, ids)
-
-  ids.sum(id => design.fields[id].bits)
-}
-
-fn block_use(design: Design, kept: KeptFields, ids: [FieldId]) -> Int {
+fn occupied_bits(design: Design, kept: KeptFields, ids: [FieldId]) -> Int {
   claim result == bits_taken(design, kept, ids)
 
   var end = 0, new_bits = 0
@@ -441,29 +415,6 @@ fn block_use(design: Design, kept: KeptFields, ids: [FieldId]) -> Int {
   }
 
   end + new_bits
-}
-
-spec fn is_needed(design: Design, ids: [FieldId], access: Access) -> Bool {
-  every station: StationId {
-    access.readers.has(station) == must_read(design, station, ids)
-      and access.writers.has(station) == must_write(design, station, ids)
-  }
-}
-
-// Returns what a sector has to grant if it holds these fields.
-fn needed_access(design: Design, ids: [FieldId]) -> Access {
-  claim is_needed(design, ids, result)
-
-  var access = Access {}
-  for transaction in design.transactions {
-    writes = transaction.writes.any(id => ids.has(id))
-    if writes { access.writers.add(transaction.station) }
-    if writes or transaction.reads.any(id => ids.has(id)) {
-      access.readers.add(transaction.station)
-    }
-  }
-
-  access
 }
 
 fn all_allow(design: Design, ids: [FieldId], access: Access) -> Bool {

@@ -1,21 +1,17 @@
-// Lemmas that lead from "no two fields overlap" to "their widths add up to no more than a block",
-// and from there to a sector and the whole card.
-part of failure
+// How wide some fields are together, for the checks of a failure and of a conflict. The lemmas lead
+// from "no two fields overlap" to "their widths add up to no more than a block", and from there to
+// a sector and the whole card.
+import /src/design { Design, FieldId }
+import /src/layout { Layout, has_no_overlap, is_sound }
 
-proof fn part_is_distinct(design: Design, lists: [[FieldId]], ids: [FieldId]) {
-  require lists_each_field_once(design, lists), lists.has(ids)
-  claim every id in ids { id < design.fields.size and ids.count_of(id) == 1 }
-
-  prove every id in ids { id < design.fields.size and ids.count_of(id) == 1 } by {
-    part_counts_no_more(lists, ids, id)
-  }
+pub spec fn width(design: Design, ids: [FieldId]) -> Int {
+  ids.sum(id => if id < design.fields.size { design.fields[id].bits } else { 0 })
 }
 
-proof fn part_counts_no_more(lists: [[FieldId]], ids: [FieldId], id: FieldId) {
-  require lists.has(ids)
-  claim ids.count_of(id) <= lists.flat_map(list => list).count_of(id)
+pub fn total_bits(design: Design, ids: [FieldId]) -> Int {
+  claim result == width(design, ids)
 
-  if lists[lists.size - 1] != ids { part_counts_no_more(lists[..lists.size - 1], ids, id) }
+  ids.sum(id => design.fields[id].bits)
 }
 
 // The field that ends last leaves only the bits before it to the others.
@@ -54,7 +50,7 @@ pub proof fn block_holds_its_fields(
   }
 }
 
-spec fn sector_bits(design: Design) -> Int {
+pub spec fn sector_bits(design: Design) -> Int {
   design.card.blocks_per_sector * (8 * design.card.block_bytes)
 }
 
@@ -112,7 +108,7 @@ spec fn first_ids(design: Design, count: Size) -> [FieldId] {
   if count == 0 { [] } else { first_ids(design, count - 1) + [FieldId(count - 1)] }
 }
 
-proof fn card_holds_every_field(design: Design, layout: Layout) {
+pub proof fn card_holds_every_field(design: Design, layout: Layout) {
   require is_sound(design, layout)
   claim design.fields.sum(field => field.bits) <= design.card.sectors * sector_bits(design)
 
