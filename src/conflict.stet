@@ -2,6 +2,7 @@
 // since a kept field decides the block of every field that's tied to it.
 import ./bundles { Clash, Right, Terms, bundle_fields, field_terms }
 import ./checks/needs { check_clash }
+import ./checks/ties { ties_lead_to }
 import ./checks/width { block_holds_its_fields, total_bits }
 import ./design { Design, FieldId }
 import ./issued { IssuedMap, keeps }
@@ -130,21 +131,19 @@ fn check_split(design: Design, issued: IssuedMap, ids: [FieldId]) -> Bool {
 
   slots = ids.filter_map(id => issued.slots.get(design.fields[id].name))
   address = slots.first()?.place.address else return false
-  for id in confined_to(design, issued, address.sector, address.block) {
-    if issued.slots.get(design.fields[id].name) is some(slot) and slot.place.address != address {
-      return true
-    }
-  }
-
-  false
+  check_confined(design, issued, ids, address.sector, address.block)
+    and slots.any(slot => slot.place.address != address)
 }
 
 fn Overflow.passes_check(self, design: Design, issued: IssuedMap) -> Bool {
   claim if result { cannot_be_kept(design, issued) }
 
-  confined = confined_to(design, issued, @address.sector, @address.block)
+  if not check_confined(design, issued, @new_fields, @address.sector, @address.block) {
+    return false
+  }
+
   for id in @new_fields {
-    if not confined.has(id) or issued.slots.has(design.fields[id].name) { return false }
+    if issued.slots.has(design.fields[id].name) { return false }
     if @new_fields.count(other => other == id) != 1 { return false }
   }
 
@@ -164,32 +163,33 @@ fn Overflow.passes_check(self, design: Design, issued: IssuedMap) -> Bool {
 fn Exposure.passes_check(self, design: Design, issued: IssuedMap) -> Bool {
   claim if result { cannot_be_kept(design, issued) }
 
-  confined = confined_to(design, issued, @sector, none)
   clash = Clash { right: @right, needed_for: @needed_for[0], denied_for: @denied_for[0] }
-  confined.has(clash.needed_for) and confined.has(clash.denied_for) and check_clash(design, clash)
+  check_confined(design, issued, [clash.needed_for, clash.denied_for], @sector, none)
+    and check_clash(design, clash)
 }
 
-// Returns the fields that are kept in a sector, or in one block of it, and those that are tied to
-// them.
-fn confined_to(design: Design, issued: IssuedMap, sector: Size, block: Size?) -> Set<FieldId> {
-  claim every id in result { is_confined(design, issued, id, sector, block) }
+// Checks that each of these fields is kept in a sector, or in one block of it, or else is tied to
+// one that is.
+fn check_confined(
+  design: Design,
+  issued: IssuedMap,
+  ids: [FieldId],
+  sector: Size,
+  block: Size?,
+) -> Bool {
+  claim if result {
+    every id in ids { is_confined(design, issued, id, sector, block) }
+  }
 
-  var ids = Set<FieldId>()
+  var kept = List<FieldId>()
   for id, field in design.fields {
+    invariant every found in kept { is_confined(design, issued, found, sector, block) }
+
     address = issued.slots.get(field.name)?.place.address else continue
-    if address.sector == sector and (block is none or block == address.block) { ids.add(id) }
+    if address.sector == sector and (block is none or block == address.block) { kept.push(id) }
   }
 
-  loop {
-    invariant every found in ids { is_confined(design, issued, found, sector, block) }
-
-    old_size = ids.size
-    for group in design.groups {
-      if group.any(id => ids.has(id)) { ids.extend(group) }
-    }
-
-    if ids.size == old_size { return ids }
-  }
+  ties_lead_to(design, kept, ids)
 }
 
 spec fn is_confined(

@@ -1,12 +1,13 @@
 // The answer when no layout is found, the rules that it has to follow, and the check that it does.
 import ./bundles { Clash }
 import ./checks/needs { check_clash, is_needed, is_real, must_read, must_write, needed_access }
+import ./checks/ties { is_tied, ties_lead_to }
 import ./checks/width {
   block_holds_its_fields, card_holds_every_field, sector_bits, total_bits, width,
 }
 import ./design { Access, Design, FieldId, StationId }
 import ./issued { KeptFields }
-import ./layout { Layout, is_sound, keeps_groups_whole }
+import ./layout { Layout, is_sound }
 
 pub type Obstacle =
   // No layout can get around these two.
@@ -102,15 +103,6 @@ spec fn is_explained(design: Design, failure: NoLayout, entry: Unplaced) -> Bool
 
 spec fn are_tied(design: Design, ids: [FieldId]) -> Bool {
   ids.size > 0 and every id in ids { is_tied(design, id, ids[0]) }
-}
-
-// The two fields can't be put in different blocks without splitting a group.
-spec fn is_tied(design: Design, a: FieldId, b: FieldId) -> Bool {
-  every layout: Layout {
-    if keeps_groups_whole(design, layout) {
-      layout.places.get(a)?.address == layout.places.get(b)?.address
-    }
-  }
 }
 
 spec fn is_in_the_way(
@@ -325,24 +317,11 @@ fn NoLayout.check_reasons(self, design: Design) -> Bool {
   true
 }
 
-// Follows the `together` lines from the first field, until they've led to all the others.
 fn check_tied(design: Design, ids: [FieldId]) -> Bool {
   claim if result { are_tied(design, ids) }
 
   first = ids.first() else return false
-  var reached = Set.of([first])
-  while not ids.all(id => reached.has(id)) {
-    invariant every id in reached { is_tied(design, id, first) }
-
-    old_size = reached.size
-    for group in design.groups {
-      if group.any(id => reached.has(id)) { reached.extend(group) }
-    }
-
-    if reached.size == old_size { return false }
-  }
-
-  true
+  ties_lead_to(design, [first], ids)
 }
 
 fn check_obstacle(
