@@ -1,23 +1,23 @@
 # cardmap
 
-Lays out a member card. Given the fields, the stations and their transactions, it assigns each field
-to a block and a sector, and prints a card map and each station's read and write list.
+A cocoa buyer gives each farmer a member card, whose small memory records membership, sack weights
+and grading results. The farmer taps it at stations, such as the office and the scale. Each of those
+may see or change only some of the card's fields.
 
-    stet build
-    tmp/main examples/cocoa.card
-
-With no file, or `-`, it reads standard input. `--keep MAP` leaves the fields of cards that are
-already issued where they are (see "A second season"). `--grant-unused` also grants permissions that
-no transaction uses yet (see "Granting ahead"). It exits with 0 for a layout, 1 if none was found or
-MAP can't be kept, 2 for a mistake in the input, MAP or the options, and 3 if the output couldn't be
-written.
+cardmap decides where on the card each field goes. You give it a design, which lists the fields, the
+stations and what each station does in a tap. It prints a card map and each station's read and write
+list. No station gets access to a field that it was denied, fields that must change together are
+written together, and common taps are kept short. "What's proved" says how sure each of those is.
 
 ## The card
-The card is invented. It grants reading and writing by sector, and writes one whole block at a time.
-A tap may end between two writes. Opening a sector takes 6 ms, reading a block 3 ms, and writing one
-8 ms.
+The card is invented. It's divided into sectors, and each sector into small blocks. It grants reading
+and writing by sector, and writes one whole block at a time. A tap may end between two writes.
+Opening a sector takes 6 ms, and it stays open for the rest of the tap. Reading a block takes 3 ms,
+and writing one takes 8 ms.
 
-## A design
+## Laying out a card
+This design is in examples/season1.card, and examples/cocoa.card has a larger one.
+
     card 4 sectors 2 blocks 8 bytes   # blocks in each sector, and bytes in each block
     station office
     station scale
@@ -38,7 +38,12 @@ A tap may end between two writes. Opening a sector takes 6 ms, reading a block 3
 - `transaction` lists the fields that a station reads and writes in one tap. `taps` is how often it
   happens, compared with the others.
 
-That design prints:
+Build the command, and run it on that design:
+
+    stet build
+    tmp/main examples/season1.card
+
+It prints:
 
     Card map
       card 4 sectors 2 blocks 8 bytes  4 fields
@@ -65,10 +70,19 @@ That design prints:
     Uses 2 blocks in 2 of 4 sectors. Total time for 41 taps: 1,054 ms.
 
 `block 1.0` is the first block of sector 1. A station opens its sectors, reads, and then writes, in
-the order shown. `(to keep day)` means that it has to write `day` back as it was. Without
-`--grant-unused`, a sector grants only the access that transactions need. A station's list ends with
-any permissions that the map leaves out.
+the order shown. `(to keep day)` means that it has to write `day` back as it was. A sector grants
+only the access that transactions need, and a station's list ends with any permissions that the map
+leaves out.
 
+With no file, or `-`, the command reads standard input. It has three options:
+- `--keep MAP` leaves the fields of issued cards where they are (see "A second season").
+- `--grant-unused` also grants permissions that no transaction uses yet (see "Granting ahead").
+- `--effort N` sets how long it searches (see "The search").
+
+It exits with 0 for a layout, 1 if none was found or MAP can't be kept, 2 for a mistake in the input,
+MAP or the options, and 3 if the output couldn't be written.
+
+## When the fields don't fit
 If no layout is found, there's no map, and standard error names the fields that were left out. With
 `card 1 sector 2 blocks 8 bytes`, the same design gives:
 
@@ -85,13 +99,13 @@ The last line is `No layout exists for this design.` instead if a field or a gro
 block, a group's permissions clash, or the fields have more bits than the card.
 
 ## A second season
-Say that the design above is season1.card. Save what's printed when you issue the cards:
+Save what's printed when you issue the cards:
 
-    tmp/main season1.card > season1.map
+    tmp/main examples/season1.card > season1.map
 
 The next year brings a grader, who reads a new `village` and writes a new `grade`, and sacks are no
 longer counted. Their data is still on the cards, so to retire `sacks`, leave it declared with its
-permissions, and take it out of every transaction. This is season2.card:
+permissions, and take it out of every transaction. This is examples/season2.card:
 
     card 4 sectors 2 blocks 8 bytes
     station office
@@ -111,7 +125,7 @@ permissions, and take it out of every transaction. This is season2.card:
 
 Lay it out around the issued cards, and save the output in a new file:
 
-    tmp/main --keep season1.map season2.card > season2.map
+    tmp/main --keep season1.map examples/season2.card > season2.map
 
 Now season2.map holds:
 
@@ -199,11 +213,12 @@ If other new fields don't fit, the command fails as it does without `--keep`, bu
 fields.
 
 ## Granting ahead
-Say that an auditor may read the weights, but has no transaction this season. In season1.card, add
-`station auditor`, and put `read auditor` before `write scale` for `sacks`, `grams` and `day`. The
-cards would go out without that access, and all come back when audits begin. To grant it now, run:
+Say that an auditor may read the weights, but has no transaction this season. Copy season1.card to
+audited.card, add `station auditor`, and put `read auditor` before `write scale` for `sacks`, `grams`
+and `day`. The cards would go out without that access, and all come back when audits begin. To grant
+it now, run:
 
-    tmp/main --grant-unused season1.card > season1.map
+    tmp/main --grant-unused audited.card > audited.map
 
 The weights' sector is then:
 
@@ -215,8 +230,6 @@ times and any failure are the same as without the option.
 
 **Pass `--grant-unused` again in each later season.** A map doesn't remember it, so a run with
 `--keep` alone narrows the grants again, lists that on its `grant` lines, and warns of it.
-
-    tmp/main --grant-unused --keep season1.map season2.card > season2.map
 
 The card grants by sector, so **a permission is still left out if another field in the sector denies
 it.** If the auditor may read `sacks` and `grams` but not `day`, it gets none of them, and its list
@@ -242,14 +255,16 @@ With `--keep`, that sector's `grant` line drops stations that MAP lists. Perhaps
 `--grant-unused`, or a new field has joined the sector.
 
 ## The search
-It looks for the least total time over all taps, and then for the fewest sectors and blocks. It's a
-local search, so it may miss the best layout, or miss a layout altogether, most likely on a card
-that's almost full. `--effort 100` searches ten times as long as the default. A card with 200 fields
-takes a second or two, and thousands of fields or transactions can take 5 to 30 seconds. The same
-design and effort always give the same map, but a changed design or a new version of this command may
-move any field, so save the map of cards that you've issued, and pass it to `--keep`. A design that
-doesn't fit takes longest, since it's searched twice for a layout, and once more for the fields to
-leave out.
+The command looks for the least total time over all taps, and then for the fewest sectors and blocks.
+It's a local search, so it may miss the best layout, or miss a layout altogether, most likely on a
+card that's almost full. `--effort 100` searches ten times as long as the default. The same design and
+effort always give the same map, but a changed design or a new version of this command may move any
+field. So save the map of cards that you've issued, and pass it to `--keep`.
+
+A card with 200 fields takes a second or two, and thousands of fields or transactions can take 5 to
+30 seconds. Very many stations cost more: a design with 1,000 stations on 1,000 sectors took 55
+seconds, and one with 3,000 stations and 6,000 fields took 4.6 GB of memory. A design that doesn't fit
+takes longest, since it's searched twice for a layout, and once more for the fields to leave out.
 
 On generated cards that are 94% full, and whose best layout is known, the total time came to:
 
