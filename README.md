@@ -213,10 +213,10 @@ If other new fields don't fit, the command fails as it does without `--keep`, bu
 fields.
 
 ## Granting ahead
-Say that an auditor may read the weights, but has no transaction this season. Copy season1.card to
-audited.card, add `station auditor`, and put `read auditor` before `write scale` for `sacks`, `grams`
-and `day`. The cards would go out without that access, and all come back when audits begin. To grant
-it now, run:
+Say that an auditor may read the weights, but has no transaction this season. Copy
+examples/season1.card to audited.card, add `station auditor`, and put `read auditor` before
+`write scale` for `sacks`, `grams` and `day`. The cards would go out without that access, and all come
+back when audits begin. To grant it now, run:
 
     tmp/main --grant-unused audited.card > audited.map
 
@@ -257,9 +257,9 @@ With `--keep`, that sector's `grant` line drops stations that MAP lists. Perhaps
 ## The search
 The command looks for the least total time over all taps, and then for the fewest sectors and blocks.
 It's a local search, so it may miss the best layout, or miss a layout altogether, most likely on a
-card that's almost full. `--effort 100` searches ten times as long as the default. The same design and
-effort always give the same map, but a changed design or a new version of this command may move any
-field. So save the map of cards that you've issued, and pass it to `--keep`.
+card that's almost full. `--effort 100` searches ten times as long as the default. The same design
+and effort always give the same map, but a changed design or a new version of this command may move
+any field. So save the map of cards that you've issued, and pass it to `--keep`.
 
 A card with 200 fields takes a second or two, and thousands of fields or transactions can take 5 to
 30 seconds. Very many stations cost more: a design with 1,000 stations on 1,000 sectors took 55
@@ -279,90 +279,71 @@ On generated cards that are 94% full, and whose best layout is known, the total 
 So raise the effort for a design with thousands of fields or transactions.
 
 ## What's proved
-The proofs cover what happens after the options, the design and MAP have been read, and before the
-answer is turned into text. They hold with or without `--keep` and `--grant-unused`. They don't rule
-out a panic, which stops the command with an error.
+The proofs hold with any options. They cover what happens after the options, the design and MAP have
+been read, and before the answer is turned into text. They don't rule out a panic, which stops the
+command with an error.
 
-**If MAP has a `card` line,** it's proved that it's never used with another number of fields than that
-line says, or for a larger card, and that every field of the new map is at bits that the line's card
-has. Finding that line and reading its numbers is only tested. Otherwise the proofs take MAP on trust.
-
-**These rules are checked on every run,** before a map is printed. It's proved that a layout that
-breaks one is never printed. If the search proposed such a layout, the command would panic.
+**A map is checked on every run,** and it's proved that one that breaks these rules is never printed.
+If the search proposed one, the command would panic.
 - No station can read or write a field that it was denied.
 - Fields that must change together are in one block.
 - Every field is inside one block that the card has, and no two overlap.
 - Each station is granted the access that its transactions need.
-- With `--keep`, every field of MAP is at exactly the bits that it had, and no other field is on
-  them. A new field in a kept block comes after its last kept bit.
+- With `--keep`, every field of MAP is at exactly the bits that it had, and a new field in a kept
+  block comes after the last kept bit.
 
 The rules about access are true of the new map. An issued card has its old access until you apply the
-`grant` lines, and those are only tested.
+`grant` lines, which are only tested.
 
-**`--grant-unused` widens the grants after that check.** It's proved that this step runs if you give
-the option, and not otherwise, and that after it:
-- The rules above still hold.
-- No field has moved, and no transaction's steps have changed.
-- A station can read a sector if all of the sector's fields allow it to, and likewise for writing. So
-  a permission that only some of them allow isn't granted.
+**Each station's list is proved** to do its transaction, and no more:
+- It reads and writes the blocks of the fields that the transaction names. It also reads a block that
+  it writes only in part, so that the rest can be kept.
+- It opens just the sectors that it uses, and takes no step twice.
+- It writes blocks in the order of the `write` list, each at the last of its fields there. So that
+  list's last field is changed only by the last write.
+- The card allows each step, and no step opens a sector with a field that the station may not read,
+  or writes a block with one that it may not write.
 
-That the printed map shows the widened grants is only tested.
+**A failure is checked on every run too,** in the same way, and it's proved that the command then
+prints no map and exits with 1.
+- When fields are named as unplaced, there's at least one, none is named twice, and none is kept.
+  Fields that must change together are named on one line, with no others.
+- The other fields all fit on the best card that the search found, which isn't printed. It splits no
+  group, needs no denied access, and has the kept fields sharing blocks and sectors as on MAP. A kept
+  block's room is what follows its last kept bit.
+- Each size and reason is true. "No sector is free" and "no block has room" are only true of that
+  card, and a layout may still exist.
+- `No layout exists for this design.` is never chosen for a design that has a layout, and such a
+  design's fields are never called too wide or clashing.
+- `No layout keeps this map.` means that no layout meets the rules for a map above, which don't let a
+  new field use a gap between kept ones. Only the first problem that's listed is checked.
 
-**These are checked whenever no layout is found,** in the same way, before any field is named as
-unplaced. The check looks at the best card that the search found, which isn't printed.
-- At least one field is named, and none twice.
-- The fields that aren't named are all on that card. No block holds more bits than it has, no
-  `together` line is split, and no station needs a sector that would give it denied access.
-- No kept field is named, and the kept fields share blocks and sectors on that card just as they do
-  on MAP. A kept block's room is what follows its last kept bit.
-- Fields that must change together are named on one line, with no field that isn't tied to them.
-- Each size and reason is true. "No sector is free" and "no block has room" are true of that card,
-  and a layout may still exist. If fields are called too wide for a block, or have to change together
-  with permissions that clash, it's proved that the design has no layout.
+**`--grant-unused` is proved** to widen the grants just if you give it, to keep the rules for a map,
+and to change no field's bits and no transaction's steps. A station can then read a sector just if all
+of its fields allow that, and likewise for writing.
 
-It's also proved that the command then prints no map, writes to standard error and exits with 1, and
-that the line `No layout exists for this design.` is never chosen for a design that has a layout.
+**A MAP with a `card` line is proved** never to be used with another number of fields or for a larger
+card, so every field is at bits that the line's card has. Otherwise the proofs take MAP on trust.
 
-**Before it says `No layout keeps this map.`,** the command checks the first problem that it lists,
-and would panic if that weren't real. It's proved that no layout then meets all of the rules for a
-printed map, and that the command prints no map and exits with 1. Those rules don't let a new field
-use a gap between kept ones.
-
-**These are proved of each station's read and write list,** for any layout:
-- A transaction reads the block of each field in its `read` list, writes the block of each field in
-  its `write` list, and writes no other.
-- If a block that's written holds a field that the transaction doesn't write, it's read too. A
-  block is read only for that, or for a field that the transaction reads.
-- Every sector that a transaction uses is opened, and no other.
-- No sector is opened twice, and no block is read twice or written twice.
-- Blocks are written in the order of the `write` list, each at the last of its fields there. So the
-  list's last field is changed by the last write, and by no earlier one.
-
-For any layout that's printed, it's also proved that the card allows each step, and that no
-station is told to open a sector with a field that it may not read, or to write a block with one that
-it may not write.
-
-**The rest is only tested:**
-- **Reading the design.** Generated designs are written out as text in varied ways. They have to
-  read back as they were meant, and the printed map has to keep their permissions and groups.
-- **Reading MAP.** What's printed for a generated design is read back as the next season's MAP, and
-  its fields have to be printed where they were. With a cut after any line past the heading, a line
-  lost, a blank added or two seasons joined, it has to be refused or give every field. Hand-written
-  maps, mistakes and a second `--keep` have examples.
-- **With `--keep`:** the `grant` and `add` lines, the order of new fields in a block, the numbers of
-  new sectors and blocks, that every problem with MAP is found, and the wording of each.
-- **The printed text.** A simulated station does just what each step's field names and `(to keep ...)`
-  note say, and the card is checked after each step. The `not granted` lines, the times, the totals
-  and the lines that name unplaced fields are compared with the design.
-- **The warnings.** On generated designs, they have to name exactly the permissions whose use next
-  season would leave no layout that keeps the map, and exactly the access that the last map had and
-  the new one lacks.
+## What's only tested
+- **Reading the design and MAP,** including finding the `card` line and reading its numbers. Generated
+  designs and printed maps have to read back as they were meant. A printed map with a cut after any
+  line past the heading, a line lost, a blank added or a second season has to be refused or give every
+  field. Hand-written maps, mistakes and a second `--keep` have examples.
+- **The printed text.** A simulated station does just what each step says, and the card is checked
+  after each one. The map, its grants, the `not granted` lines, the times, the totals and the lines
+  that name unplaced fields are compared with the design.
+- **That a layout is found and is quick, and that the least used fields are named if it isn't.** The
+  search is compared with trying every choice on designs of up to six fields, and for three or four
+  new fields among up to 16 kept ones. It's compared with a known layout on cards of up to 256
+  sectors, or 1,000 with `--keep`.
 - **That a field that's too wide, or a clash, is always given as that,** and so is called final.
-- **That a sector grants no more than its transactions need,** without `--grant-unused`.
-- **That `--grant-unused` doesn't affect the search or any failure.** Generated designs are run with
-  it and without it, and only the lines about grants may differ.
-- **That a layout is found and is quick, and that the least used fields are named if it isn't.** On
-  designs of up to six fields, the tests compare the search with trying every choice, with `--keep`
-  and without it. They also do for three or four new fields among up to 16 kept ones. On cards of up
-  to 256 sectors, or 1,000 with `--keep`, the scripts in test/ and slow/ compare it with a layout
-  that's known.
+- **That a sector grants no more than its transactions need** without `--grant-unused`. With it, that
+  the printed map shows the wider grants, and that the search and any failure are the same.
+- **The rest of `--keep`:** the `grant` and `add` lines, the order of new fields in a block, the
+  numbers of new sectors and blocks, and that every problem with MAP is found and rightly worded.
+- **The warnings,** which have to name exactly the permissions that a later season couldn't use, and
+  the access that issued cards lose.
+
+`stet prove` runs the proofs, and `stet test --scripts` runs the tests. slow/search.sh has the cases
+that take too long for those.
