@@ -190,6 +190,20 @@ test "on a smaller card, new fields skip a gap, and stations that are gone lose 
   })
 }
 
+test "a map with no fields still gets its changes, unlike no map at all" with scenarios {
+  input = "card 1 sector 1 block 1 byte\nfield day 1 byte"
+  changes = """
+    Changes to issued cards
+      grant  sector 0  read: (nobody)  write: (nobody)
+      add    block 0.0  day
+
+    """
+  with_tool(() => {
+    stdout = run_command("", input: input).stdout.replace("Uses", "{changes}\nUses")
+    expect run_keeping("Card map", input) == CommandResult { stdout }
+  })
+}
+
 test "a grant changes with its stations, and not with their order" with scenarios {
   input = """
     card 1 sector 1 block 8 bytes
